@@ -1,0 +1,19 @@
+# Notes
+
+## Open questions about the spec
+- Does a pack still smell once it's dug up? The spec says that packs never move, and that a reading
+  follows from their positions, the ground and the wind alone. So here it stays in its hole and
+  keeps smelling, and the game says how much of a reading comes from packs that were already found.
+- How does a day end? The spec doesn't say. Here it ends when every pack is dug up, or when a fixed
+  number of turns has gone by.
+
+## Rules that must always hold
+1. The packs never move.
+2. The dog never lies: a reading is the sum of what each pack sends to that square, over that
+   ground, in that turn's wind.
+3. A probe or a dig is always right about its square.
+4. The helper map never clears a square where a pack could still be, going by the clues so far. So
+   it never steers me away from a real pack.
+5. Nobody spends effort that they don't have, and an order that's refused costs me nothing.
+6. The wind only shifts between turns.
+7. The screen gives nothing away: until the day is over, it shows only what my clues have told me.
