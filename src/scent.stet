@@ -1,0 +1,77 @@
+// How scent gets from a buried pack to the dog's nose. Nothing here is random.
+//
+// Distances are in tenths of a square, and amounts of scent in tenths of a point, until `strength`
+// rounds each pack's share down to whole points.
+import ./grid { Square }
+import ./ground { Ground }
+import ./wind { Force, Wind }
+
+// The amount right above a pack.
+const at_source = 64
+
+// What's lost for each square against the wind, across it, and outside the plume's cone.
+const upwind_loss = 50
+const crosswind_loss = 6
+const outside_loss = 30
+
+// What's gained for each level that the scent sinks, and lost for each that it has to climb.
+const downhill_gain = 5
+const uphill_loss = 10
+
+// A hollow gathers this much from a pack in it, and a point less for each square away.
+const pool_at_source = 44
+
+// `fade` is what's lost for each square downwind. The cone spreads to each side by `widening`
+// percent of the way that it has come.
+data Plume { fade: Int, widening: Int }
+
+table plume_in(force: Force) -> Plume {
+  :light  => Plume { fade: 11, widening: 80 }
+  :steady => Plume { fade: 8, widening: 45 }
+  :strong => Plume { fade: 6, widening: 25 }
+}
+
+// What the dog reports at `nose`. Plumes that overlap add up.
+pub fn reading(terrain: Ground, air: Wind, packs: [Square], nose: Square) -> Int {
+  packs.sum(pack => strength(terrain, air, pack, nose))
+}
+
+// How many points one pack adds to a reading at `nose`.
+pub fn strength(terrain: Ground, air: Wind, pack: Square, nose: Square) -> Size {
+  drop = terrain.heights[pack] - terrain.heights[nose]
+  carried = over_slope(drift(air, pack, nose), drop)
+  amount = if terrain.is_hollow(nose) {
+    pooled(carried, grid.distance(pack, nose))
+  } else {
+    carried
+  }
+
+  amount / 10
+}
+
+// What the wind would bring over level ground.
+fn drift(air: Wind, pack: Square, nose: Square) -> Size {
+  (east, south) = (grid.column(nose) - grid.column(pack), grid.row(nose) - grid.row(pack))
+  (wind_east, wind_south) = (air.toward.east_by, air.toward.south_by)
+
+  // A diagonal bearing is 1.4 squares long, so measures along it are scaled down.
+  scale = if wind_east != 0 and wind_south != 0 { 7 } else { 10 }
+  along = (east * wind_east + south * wind_south) * scale
+  across = (east * wind_south - south * wind_east).abs() * scale
+  (downwind, upwind) = (max(along, 0), max(-along, 0))
+
+  plume = plume_in(air.force)
+  outside = max(across - downwind * plume.widening / 100, 0)
+  loss =
+    downwind * plume.fade + upwind * upwind_loss + across * crosswind_loss + outside * outside_loss
+  max(at_source - loss / 10, 0)
+}
+
+// A slope strengthens or weakens a plume, but doesn't make one where the wind brings nothing.
+fn over_slope(amount: Size, drop: Int) -> Size {
+  if amount == 0 { return 0 }
+  max(amount + drop * (if drop > 0 { downhill_gain } else { uphill_loss }), 0)
+}
+
+// A hollow doubles what's carried in, and gathers more from nearby packs whatever the wind.
+fn pooled(carried: Size, distance: Int) -> Size { 2 * carried + max(pool_at_source - distance, 0) }
