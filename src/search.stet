@@ -1,0 +1,161 @@
+// One training day: the hidden packs, the turns, and the clues that the team's work turns up.
+// This module knows nothing about the screen, and it's the only one that can see the packs.
+import ./clue { Clue, Tool }
+import ./grid { Heading, Square }
+import ./ground { Ground }
+import ./helper { HelperMap }
+import ./placements { is_placement }
+import ./scent
+import ./team { Refusal, Role, Team }
+import ./wind { Wind }
+
+pub const sniff_effort = 3
+pub const probe_effort = 1
+pub const dig_effort = 4
+
+// A clue, and the helper map as it stood just after it.
+pub data Entry { turn: Size, role: Role, clue: Clue, map: HelperMap }
+
+pub type Outcome = all_found | out_of_time
+
+pub type Search {
+  packs: List<Square>,
+  // One for each turn.
+  winds: List<Wind>,
+  is_dark: Bool = false,
+  pub readonly terrain: Ground,
+  pub readonly team: Team,
+  // Counted from 0.
+  pub readonly turn: Size = 0,
+  pub readonly log: List<Entry> = [],
+}
+  claim is_placement(@packs, @packs.size) and @turn < @winds.size
+  // Every reading follows exactly from the packs, and every probe and dig is right.
+  claim every entry in @log { clue.fits(entry.clue, @terrain, @packs) }
+  // Every reading was taken in its own turn's wind.
+  claim every entry in @log {
+    entry.turn <= @turn and if entry.clue is :reading(_, air, _) { air == @winds[entry.turn] }
+  }
+  // The helper map has never cleared a square that really holds a pack.
+  claim every entry in @log {
+    every pack in @packs { entry.map.verdict(pack) is not :cleared }
+  }
+  // The packs never move, and nor does the ground or any turn's wind change.
+  claim every method {
+    @packs == old @packs and @terrain == old @terrain and @winds == old @winds
+  }
+  // So the wind only shifts between turns.
+  claim every method except [end_turn] { @turn == old @turn }
+
+pub fn Search.new(
+  terrain: Ground,
+  take packs: List<Square>,
+  take winds: List<Wind>,
+  start: Square,
+) -> Search {
+  require every i in 0..packs.size {
+    every j in 0..i { packs[i] != packs[j] }
+  }
+
+  require not winds.is_empty()
+
+  Search { packs, winds, terrain, team: Team.new(start) }
+}
+
+pub fn Search.pack_count(self) -> Size { @packs.size }
+
+pub fn Search.turn_count(self) -> Size { @winds.size }
+
+pub fn Search.wind(self) -> Wind { @winds[@turn] }
+
+// The next turn's wind, or none in the last turn.
+pub fn Search.forecast(self) -> Wind? { @winds.get(@turn + 1) }
+
+// The helper map as it stood after this many clues.
+pub fn Search.map_after(self, clue_count: Size) -> HelperMap {
+  require clue_count <= @log.size
+
+  if clue_count == 0 { helper.survey(@terrain, [], @packs.size) } else { @log[clue_count - 1].map }
+}
+
+pub fn Search.map(self) -> HelperMap { @map_after(@log.size) }
+
+// The packs that have been dug up.
+pub fn Search.found(self) -> List<Square> {
+  @log.filter_map(entry => if entry.clue is :check(square, :shovel, true) { square } else { none })
+}
+
+// Returns none while the search goes on.
+pub fn Search.outcome(self) -> Outcome? {
+  if @found().size == @packs.size { :all_found } else if @is_dark { :out_of_time } else { none }
+}
+
+// Where the packs are, which is only told once the day is over.
+pub fn Search.revealed_packs(self) -> List<Square>? {
+  if @outcome() is none { none } else { @packs }
+}
+
+pub fn Search.step(edit self, role: Role, heading: Heading) {
+  claim if fails { identical(self, old self) }
+
+  @refuse_if_over()
+  @team.step(role, heading, @terrain)
+}
+
+// The dog takes a reading where it stands.
+pub fn Search.sniff(edit self) {
+  claim if fails { identical(self, old self) }
+
+  (nose, air) = (@team.member(:dog).square, @wind())
+  @refuse_if_over()
+  if @log.any(entry => entry.clue is :reading(square, was, _) and square == nose and was == air) {
+    fail Refusal.already_known
+  }
+
+  @team.spend(:dog, sniff_effort)
+  @record(:dog, :reading(nose, air, scent.reading(@terrain, air, @packs, nose)))
+}
+
+// A handler probes or digs where they stand.
+pub fn Search.check(edit self, role: Role, tool: Tool) {
+  claim if fails { identical(self, old self) }
+
+  square = @team.member(role).square
+  @refuse_if_over()
+  if role == :dog { fail Refusal.dog_cannot_do_that }
+  if @log.any(entry => makes_pointless(entry.clue, square, tool)) { fail Refusal.already_known }
+  @team.spend(role, if tool == :probe { probe_effort } else { dig_effort })
+  @record(role, :check(square, tool, @packs.has(square)))
+}
+
+pub fn Search.end_turn(edit self) {
+  claim if fails { identical(self, old self) }
+
+  @refuse_if_over()
+  if @turn + 1 == @winds.size {
+    @is_dark = true
+  } else {
+    @turn += 1
+    @team.rest()
+  }
+}
+
+fn Search.refuse_if_over(self) {
+  if @outcome() is not none { fail Refusal.day_is_over }
+}
+
+// Once a square has been checked, all that's left to do there is to dig up what a probe struck.
+fn makes_pointless(known: Clue, square: Square, tool: Tool) -> Bool {
+  :check(checked, used, has_pack) = known else return false
+  checked == square and not (used == :probe and has_pack and tool == :shovel)
+}
+
+fn Search.record(edit self, role: Role, fresh: Clue) {
+  proved require clue.fits(fresh, @terrain, @packs)
+  proved require if fresh is :reading(_, air, _) { air == @winds[@turn] }
+
+  var clues = @log.map(entry => entry.clue)
+  clues.push(fresh)
+  map = helper.survey(@terrain, clues, @packs.size)
+  @log.push(Entry { turn: @turn, role, clue: fresh, map })
+}
