@@ -1,0 +1,132 @@
+// Draws the snowfield. Each square is three cells wide, shaded by its height, and has room for a
+// mark.
+import extra/term_ui as ui
+import extra/tui { Color, Frame, Run, Style }
+import ./grid { Square }
+import ./ground { Ground, Height, Snow }
+import ./helper { Verdict }
+import ./team { Role }
+
+const square_width = 3
+const margin = 3
+pub const width = margin + grid.columns * square_width
+pub const height = 1 + grid.rows
+
+// From the lowest ground to the highest.
+const snow_shades: [u8; 6] = [74, 111, 153, 189, 255, 231]
+const lit_shades: [u8; 6] = [178, 179, 221, 222, 229, 230]
+
+// These are all dark, so that they can be read on any of the shades.
+pub table Ink | color: u8 | is_bold: Bool {
+  faint       | 60        | false
+  plain       | 16        | false
+  warm        | 124       | true
+  good        | 22        | true
+}
+
+pub type Mark =
+  | blank
+  // One or two characters, written on the snow.
+  | sign(Text, Ink)
+  // Three characters that cover the square, in a member's color.
+  | badge(Text, Role)
+
+// What to draw for one square. If `is_lit`, it's picked out in yellow.
+pub data Tile { mark: Mark, snow: Snow, is_lit: Bool }
+
+pub fn show(terrain: Ground, tile_at: fn(Square) -> Tile) {
+  ui.canvas(width: :fixed(width), height: :fixed(height), (edit frame) => {
+    for x in 0..grid.columns {
+      frame.put(margin + x * square_width + 1, 0, "{grid.column_letter(x)}", Style { dim: true })
+    }
+
+    for y in 0..grid.rows {
+      frame.put(0, 1 + y, "{y + 1}".pad_start(2), Style { dim: true })
+    }
+
+    for square in grid.all_squares { draw_tile(edit frame, terrain, square, tile_at(square)) }
+  })
+}
+
+// Says what the shades and the ground's signs mean.
+pub fn show_ground_key() {
+  var runs: List<Run> = [Run { text: "low " }]
+  for shade in snow_shades {
+    runs.push(Run { text: " ", style: Style { background: :numbered(shade) } })
+  }
+
+  runs.push(Run { text: " high   ∪ hollow" })
+  for snow in [Snow.powder, :deep] {
+    runs.push(Run { text: "   {snow_sign(snow)} {snow.title} ({snow.effort} effort)" })
+  }
+
+  ui.styled_text(runs, wraps: false)
+}
+
+pub fn verdict_mark(verdict: Verdict) -> Mark {
+  // On the screen too, only a cleared square is left blank.
+  claim (result is :blank) == (verdict is :cleared)
+
+  match verdict {
+    :cleared => :blank
+    :open(percent) if percent < 10 => :sign("•", :plain)
+    :open(percent) => :sign("{percent / 10}", :warm)
+    :certain => :sign("!", :warm)
+  }
+}
+
+pub fn badge_style(role: Role) -> Style {
+  Style { color: :numbered(231), background: :numbered(jacket(role)), bold: true }
+}
+
+table jacket(role: Role) -> u8 {
+  :dog => 130
+  :ana => 161
+  :ben => 25
+}
+
+table snow_sign(snow: Snow) -> Str {
+  :firm   => " "
+  :powder => "~"
+  :deep   => "≈"
+}
+
+fn draw_tile(edit frame: Frame, terrain: Ground, square: Square, tile: Tile) {
+  (x, y) = (margin + grid.column(square) * square_width, 1 + grid.row(square))
+  background = shade(terrain.heights[square], tile.is_lit)
+  hollow_sign = if terrain.is_hollow(square) { "∪" } else { " " }
+  frame.put(x, y, "{hollow_sign} {snow_sign(tile.snow)}", inked(:faint, background))
+  match tile.mark {
+    :blank => {}
+    :sign(text, ink) => frame.put(x + 2 - text.char_count(), y, text, inked(ink, background))
+    :badge(text, role) => frame.put(x, y, text, badge_style(role))
+  }
+}
+
+fn shade(level: Height, is_lit: Bool) -> Color {
+  :numbered(if is_lit { lit_shades[level] } else { snow_shades[level] })
+}
+
+fn inked(ink: Ink, background: Color) -> Style {
+  Style { color: :numbered(ink.color), background, bold: ink.is_bold }
+}
+
+expect verdict_mark(:open(0)) == :sign("•", :plain) and verdict_mark(:open(99)) == :sign("9", :warm)
+
+test "marks sit under their column's letter, between the ground's signs" {
+  var terrain = Ground { heights: [3; grid.square_count], snow: [:firm; grid.square_count] }
+  terrain.heights[0] = 0
+  marks: List<Mark> = [:sign("!", :warm), :sign("12", :warm), :badge("[D]", :dog)]
+  var session = ui.Session.new((width, height))
+  frame = session.render((edit provider) => with ui.View = edit provider {
+    show(terrain, square => Tile {
+      mark: marks.get(square) else :blank,
+      snow: :deep,
+      is_lit: false,
+    })
+  })
+
+  text = frame.text()
+  expect text.lines()[0].starts_with("    A  B  C  D ")
+  expect text.lines()[1].starts_with(" 1 ∪!≈12≈[D]  ≈")
+}
