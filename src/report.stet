@@ -1,0 +1,93 @@
+// Puts clues and refusals into words.
+import ./clue { Clue }
+import ./grid
+import ./helper { Verdict }
+import ./scent
+import ./search { Entry, Search }
+import ./team { Refusal, Role }
+
+// What was done and what it found, in a sentence.
+pub fn finding(entry: Entry) -> Text {
+  (who, place) = (entry.role.title, grid.name(entry.clue.square()))
+  match entry.clue {
+    :reading(_, _, points) => "The dog {reaction(points)} at {place}: scent {points}."
+    :check(_, :probe, false) => "{who}'s probe slides through at {place}: nothing there."
+    :check(_, :probe, true) => "{who}'s probe strikes a pack at {place}!"
+    :check(_, :shovel, false) => "{who} digs at {place}, and finds only snow."
+    :check(_, :shovel, true) => "{who} digs up a pack at {place}!"
+  }
+}
+
+table reaction(points: Int) -> Str {
+  0     => "sniffs and looks back at you"
+  1..=2 => "lifts her nose"
+  3..=5 => "wags hard"
+  else  => "barks"
+}
+
+// A clue in 15 columns, for a list.
+pub fn brief(known: Clue) -> Text {
+  what = match known {
+    :reading(_, air, points) => "{air.toward.arrow} scent {points}"
+    :check(_, :probe, false) => "x no strike"
+    :check(_, :probe, true) => "! strike"
+    :check(_, :shovel, false) => "x only snow"
+    :check(_, :shovel, true) => "★ dug up"
+  }
+
+  "{grid.name(known.square()).pad_end(3)} {what.pad_end(11)}"
+}
+
+// The newest clue, and what it did for the helper map.
+pub fn news(day: Search) -> Text {
+  entry = day.log.last() else panic("there's no clue yet")
+  var text = finding(entry)
+  if entry.clue is :reading(nose, air, _) {
+    known = scent.reading(day.terrain, air, day.found(), nose)
+    if known > 0 { text.add(" What you've dug up accounts for {known}.") }
+  }
+
+  cleared = day.map_after(day.log.size - 1).squares_left() - entry.map.squares_left()
+  if cleared > 0 {
+    text.add(" That clears {cleared.with_noun("square", "squares")}.")
+  }
+
+  text
+}
+
+// What's known of the square that a member stands on, which their badge hides.
+pub fn underfoot(day: Search, role: Role) -> Text {
+  square = day.team.member(role).square
+  lie = if day.terrain.is_hollow(square) {
+    "in a hollow"
+  } else {
+    "at height {day.terrain.heights[square]}"
+  }
+
+  "{role.title} is on {grid.name(square)}, {lie}. "
+    + if day.found().has(square) {
+      "The pack here has been dug up."
+    } else {
+      odds(day.map().verdict(square))
+    }
+}
+
+fn odds(verdict: Verdict) -> Text {
+  match verdict {
+    :cleared => "No pack can be here."
+    :open(0) => "The chance of a pack here is under 1%."
+    :open(percent) => "The chance of a pack here is {percent}%."
+    :certain => "There's a pack here, for a handler to dig up."
+  }
+}
+
+pub fn refusal(reason: Refusal, role: Role) -> Text {
+  match reason {
+    :too_tired(needed) =>
+      "{role.title} needs {needed} effort for that. Tab picks someone else, and e ends the turn."
+    :off_the_field => "That's the edge of the training field."
+    :dog_cannot_do_that => "The dog would love to, but that's a job for Ana or Ben."
+    :already_known => "That would tell you nothing new here."
+    :day_is_over => "The day is over."
+  }
+}
