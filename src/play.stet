@@ -1,0 +1,55 @@
+// A search as the player sits at it: who is selected, which layer is showing, and the last message.
+import ./grid { Heading }
+import ./layer { Layer }
+import ./report
+import ./search { Search }
+import ./team { Role }
+
+pub type Order =
+  | step(Heading)
+  // The dog sniffs, or a handler probes.
+  | sense
+  | dig
+  | end_turn
+
+pub data Play {
+  day: Search,
+  selected: Role = :dog,
+  layer: Layer = :helper,
+  message: Text = "The dog can smell the yellow squares. Walk her out, and press Space to sniff.",
+}
+
+pub fn Play.select_next(edit self) { @selected = Role.all[(Int(@selected) + 1) % Role.all.size] }
+
+// Has the selected member carry out an order, and says what came of it.
+pub fn Play.give(edit self, order: Order) {
+  @message = @carry_out(order) catch reason { report.refusal(reason, @selected) }
+}
+
+fn Play.carry_out(edit self, order: Order) -> Text {
+  match order {
+    :step(heading) => {
+      @day.step(@selected, heading)
+      ""
+    }
+    :sense => {
+      if @selected == :dog { @day.sniff() } else { @day.check(@selected, :probe) }
+      report.news(@day)
+    }
+    :dig => {
+      @day.check(@selected, :shovel)
+      report.news(@day)
+    }
+    :end_turn => {
+      @day.end_turn()
+      @selected = :dog
+      warning = if @day.forecast() is none {
+        " The light is going: this is the last turn."
+      } else {
+        ""
+      }
+
+      "The wind shifts: {@day.wind().describe()}.{warning}"
+    }
+  }
+}

@@ -1,0 +1,138 @@
+// The screen during a search, and its keys.
+import extra/term_ui as ui
+import extra/tui { Key, Run, Style }
+import ./board { Mark, Tile }
+import ./grid { Heading, Square }
+import ./layer { Layer }
+import ./play { Play }
+import ./report
+import ./search { Search }
+import ./team { Role }
+
+const muted = Style { dim: true }
+const recent_clue_count = 4
+
+pub fn show(edit state: Play) {
+  show_tabs(state)
+  ui.row(gap: 2, () => {
+    show_field(state)
+    ui.column(width: :fill, () => show_side(state))
+  })
+
+  ui.label("")
+  ui.label(state.layer.key)
+  board.show_ground_key()
+  ui.label("")
+  ui.label(report.underfoot(state.day, state.selected))
+  ui.text(state.message, style: Style { bold: true })
+  ui.spacer()
+  show_keys(state.selected)
+  handle_keys(edit state)
+}
+
+fn handle_keys(edit state: Play) {
+  for heading in Heading.all {
+    for key in keys_for(heading) {
+      if ui.is_pressed(key) { state.give(:step(heading)) }
+    }
+  }
+
+  if ui.is_pressed(:char(' ')) { state.give(:sense) }
+  if ui.is_pressed(:char('d')) { state.give(:dig) }
+  if ui.is_pressed(:char('e')) { state.give(:end_turn) }
+  if ui.is_pressed(:char('m')) { state.layer = state.layer.next() }
+  if ui.is_pressed(:tab) { state.select_next() }
+  for index, role in Role.all {
+    if ui.is_pressed(:char(Char('1' + u8(index)))) { state.selected = role }
+  }
+}
+
+table keys_for(heading: Heading) -> [Key; 2] {
+  :north => [:up, :char('k')]
+  :east  => [:right, :char('l')]
+  :south => [:down, :char('j')]
+  :west  => [:left, :char('h')]
+}
+
+fn show_keys(selected: Role) {
+  work = if selected == :dog {
+    "Space sniff ({search.sniff_effort} effort)"
+  } else {
+    "Space probe ({search.probe_effort} effort)   d dig ({search.dig_effort} effort)"
+  }
+
+  ui.label("Arrows walk   {work}", style: muted)
+  ui.label("Tab or 1-3 who   e end turn   m map   q quit", style: muted)
+}
+
+fn show_tabs(state: Play) {
+  day = state.day
+  ui.row(gap: 2, () => {
+    tabs = Layer.all.map(tab => Run {
+      text: " {tab.title} ",
+      style: Style { reverse: tab == state.layer },
+    })
+
+    ui.styled_text(tabs, wraps: false, align: :center, width: :fixed(board.width))
+    ui.label(
+      "Turn {day.turn + 1}/{day.turn_count()}   Found {day.found().size}/{day.pack_count()}",
+      style: Style { bold: true },
+    )
+  })
+}
+
+fn show_field(state: Play) {
+  day = state.day
+  marks = state.layer.marks(day)
+  board.show(day.terrain, square => Tile {
+    mark: badge_at(state, square) else marks[square],
+    snow: day.team.snow_at(day.terrain, square),
+    is_lit: state.selected == :dog and layer.smelled_from(day, square) > 0,
+  })
+}
+
+// The badge for whoever stands on a square. The selected member's has brackets, if there's room.
+fn badge_at(state: Play, square: Square) -> Mark? {
+  present = Role.all.filter(role => state.day.team.member(role).square == square)
+  first = try present.first()
+  letters = present.map(role => role.letter).join("")
+  if present.has(state.selected) {
+    :badge(if present.size == 1 { "[{letters}]" } else { letters.pad_end(3) }, state.selected)
+  } else {
+    :badge(letters.pad_start(2).pad_end(3), first)
+  }
+}
+
+fn show_side(state: Play) {
+  day = state.day
+  ui.label("")
+  ui.label("Wind {day.wind().describe()}", style: Style { bold: true })
+  ui.label("Next {day.forecast()?.describe() else "nightfall"}")
+  ui.label("")
+  for role in Role.all { show_member(day, role, role == state.selected) }
+  ui.label("")
+  in_play = day.map().squares_left() - day.found().size
+  ui.label("{in_play.with_noun("square", "squares")} in play")
+  for entry in reverse day.log.last_items(recent_clue_count) {
+    ui.label("{report.brief(entry.clue)}  turn {entry.turn + 1}", style: Style {
+      dim: entry.turn != day.turn,
+    })
+  }
+}
+
+fn show_member(day: Search, role: Role, is_selected: Bool) {
+  effort = day.team.member(role).effort
+  ui.styled_text(
+    [
+      Run {
+        text: if is_selected { "[{role.title}]" } else { " {role.title} " },
+        style: board.badge_style(role),
+      },
+      Run {
+        text: " {"●".repeat(effort)}{"○".repeat(role.stamina - effort)} {effort}",
+        style: Style { bold: is_selected, dim: not is_selected },
+      },
+    ],
+    wraps: false,
+  )
+}
