@@ -1,0 +1,75 @@
+// Works out how each clue narrowed the search.
+import ./grid { Square }
+import ./helper { HelperMap }
+import ./report
+import ./scent
+import ./search { Entry, Search }
+
+// One clue, and the helper map as it stood just before it.
+pub data Narrowing { entry: Entry, before: HelperMap }
+
+pub fn narrowings(day: Search) -> List<Narrowing> {
+  List.filled_by(day.log.size, index => Narrowing {
+    entry: day.log[index],
+    before: day.map_after(index),
+  })
+}
+
+// Whether it was this clue that cleared the square.
+pub fn Narrowing.clears(self, square: Square) -> Bool {
+  @entry.map.verdict(square) == :cleared and @before.verdict(square) != :cleared
+}
+
+// The position of the clue that ruled out the largest share of the placements that were left.
+pub fn sharpest(steps: [Narrowing]) -> Size? {
+  steps.find_min_by(step => F64(step.entry.map.placements()) / F64(step.before.placements()))
+}
+
+// What was found, and for a reading, which packs it really came from.
+pub fn Narrowing.story(self, day: Search, packs: [Square]) -> Text {
+  finding = report.finding(@entry)
+  :reading(nose, air, _) = @entry.clue else return finding
+  shares = packs.filter_map(pack => {
+    points = scent.strength(day.terrain, air, pack, nose)
+    if points > 0 { some("{points} from {grid.name(pack)}") } else { none }
+  })
+
+  sources = if shares.is_empty() {
+    "No plume reached her."
+  } else {
+    "That was {shares.join(" + ")}."
+  }
+
+  "{finding} Wind {air.describe()}. {sources}"
+}
+
+// What the clue did to the helper map.
+pub fn Narrowing.effect(self) -> Text {
+  after = @entry.map
+  if after.placements() == @before.placements() { return "The helper map already knew that." }
+
+  var text = "Ways to place the packs: {@before.placements().with_commas()} → {after.placements().with_commas()}."
+  cleared = grid.all_squares.count(square => @clears(square))
+  if cleared > 0 {
+    text.add(" It cleared {cleared.with_noun("square", "squares")}.")
+  }
+
+  pinned = grid.all_squares.filter(
+    square => after.verdict(square) == :certain and @before.verdict(square) != :certain
+  )
+  if not pinned.is_empty() {
+    text.add(" It pinned down {pinned.map(square => grid.name(square)).join(", ")}.")
+  }
+
+  text
+}
+
+pub fn headline(day: Search, packs: [Square]) -> Text {
+  found = day.found()
+  missed = packs.filter(pack => not found.has(pack)).map(pack => grid.name(pack))
+  if missed.is_empty() {
+    "All {packs.size} packs found, in {day.turn + 1} of {day.turn_count()} turns. Good dog!"
+  } else {
+    "Night falls, with {found.size} of {packs.size} found. Still buried: {missed.join(", ")}."
+  }
+}
