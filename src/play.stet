@@ -17,6 +17,8 @@ pub data Play {
   selected: Role = :dog,
   layer: Layer = :helper,
   message: Text = "The dog can smell the yellow squares. Walk her out, and press Space to sniff.",
+  // The position of the clue that the debrief shows, once the day is over.
+  debrief_clue: Size = 0,
 }
 
 pub fn Play.select_next(edit self) { @selected = Role.all[(Int(@selected) + 1) % Role.all.size] }

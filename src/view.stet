@@ -2,6 +2,7 @@
 import extra/term_ui as ui
 import extra/tui { Style }
 import ./app { App }
+import ./debrief_view
 import ./play_view
 
 const page_columns = 80
@@ -27,6 +28,11 @@ fn show_page(edit state: App) {
     ui.label("{state.course.title}, field {state.field} ")
   })
 
-  play_view.show(edit state.play)
+  if state.play.day.revealed_packs() is some(packs) {
+    debrief_view.show(state.play.day, packs, edit state.play.debrief_clue)
+  } else {
+    play_view.show(edit state.play)
+  }
+
   if ui.is_pressed(:char('q')) { ui.quit() }
 }

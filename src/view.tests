@@ -67,6 +67,31 @@ test "m goes round the layers" {
   expect screen_after("mmmm") == screen_after("")
 }
 
+// The dog sniffs, Ana digs up B1, and in the second turn Ben digs up D1.
+const winning_keys = " 2ld3llle3d"
+
+test "the last pack opens the debrief at the first clue" {
+  expect screen_after(winning_keys).contains(
+    each(
+      "All 2 packs found, in 2 of 2 turns.",
+      "Clue 1 of 3, the sharpest",
+      "5 from B1 + 4",
+      " 1 [D] ★ ",
+      " ★  ",
+    )
+  )
+  expect screen_after(winning_keys).contains("12  -  -  - ")
+}
+
+test "the debrief steps through the clues, and stops at each end" {
+  expect screen_after(winning_keys + each("j", "l", "\x1b[B", "\x1b[C", "llllh", "hhl"))
+    .contains("Clue 2 of 3")
+}
+
+test "a lost day shows where the packs were, even with no clues" {
+  expect screen_after("eejl").contains(each("Still buried: B1, D1.", " 1  •  ☆  •  ☆ ", "no clues"))
+}
+
 type KeyChoice = Int where 0 <= it < 12
 
 test "the screen is the same wherever the packs are, as long as the clues are" (

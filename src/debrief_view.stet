@@ -1,0 +1,82 @@
+// The screen after a search, which steps through its clues.
+import extra/term_ui as ui
+import extra/tui { Style }
+import ./board { Mark, Tile }
+import ./debrief { Narrowing }
+import ./grid { Square }
+import ./report
+import ./search { Search }
+
+// `selected` is the position of the clue that's showing.
+pub fn show(day: Search, packs: [Square], edit selected: Size) {
+  steps = debrief.narrowings(day)
+  step = steps.get(selected)
+  sharpest = debrief.sharpest(steps)
+
+  ui.label(" {debrief.headline(day, packs)}", style: Style { bold: true })
+  ui.row(height: :fixed(board.height), gap: 2, () => {
+    show_field(day, packs, step)
+    ui.column(width: :fill, () => {
+      ui.label("Turn Clue        Squares", style: Style { dim: true })
+      selected = ui.list(
+        "clues",
+        steps.size,
+        selected,
+        index => ui.label(list_row(steps[index], index == sharpest)),
+      )
+    })
+  })
+
+  ui.label("")
+  ui.label("- cleared by this clue   • 1-9 still open   ★ pack found   ☆ pack missed")
+  ui.label("")
+  if step is some(shown) {
+    praise = if selected == sharpest { ", the sharpest of the day ◆" } else { "" }
+    ui.label("Clue {selected + 1} of {steps.size}{praise}", style: Style { bold: true })
+    ui.text(shown.story(day, packs))
+    ui.text(shown.effect())
+  } else {
+    ui.text("The team gathered no clues. The dog enjoyed the walk.")
+  }
+
+  ui.spacer()
+  ui.label("Arrows step through the clues   q quit", style: Style { dim: true })
+  handle_keys(steps.size, edit selected)
+}
+
+// The list itself takes Up, Down, Home and End.
+fn handle_keys(clue_count: Size, edit selected: Size) {
+  if ui.is_pressed(:left) or ui.is_pressed(:char('h')) or ui.is_pressed(:char('k')) {
+    if selected > 0 { selected -= 1 }
+  }
+
+  if ui.is_pressed(:right) or ui.is_pressed(:char('l')) or ui.is_pressed(:char('j')) {
+    if selected + 1 < clue_count { selected += 1 }
+  }
+}
+
+fn list_row(step: Narrowing, is_sharpest: Bool) -> Text {
+  turn = "{step.entry.turn + 1}".pad_start(3)
+  squares_left = "{step.entry.map.squares_left()}".pad_start(3)
+  "{turn}  {report.brief(step.entry.clue)} {squares_left}{if is_sharpest { " ◆" } else { "" }}"
+}
+
+fn show_field(day: Search, packs: [Square], step: Narrowing?) {
+  map = step?.entry.map else day.map()
+  found = day.found()
+  board.show(day.terrain, square => {
+    star = if found.has(square) { "★" } else { "☆" }
+    mark: Mark = if step is some(shown) and shown.entry.clue.square() == square {
+      role = shown.entry.role
+      :badge("[{if packs.has(square) { star } else { role.letter }}]", role)
+    } else if packs.has(square) {
+      :sign(star, if found.has(square) { :good } else { :warm })
+    } else if step?.clears(square) == true {
+      :sign("-", :plain)
+    } else {
+      board.verdict_mark(map.verdict(square))
+    }
+
+    Tile { mark, snow: day.terrain.snow[square], is_lit: step?.clears(square) == true }
+  })
+}
