@@ -1,9 +1,18 @@
-// The whole program's state.
+// The whole program's state: the menu's choices, and the day that's being played.
 import ./course { Course, FieldNumber }
 import ./play { Play }
 
-pub data App { course: Course, field: FieldNumber, play: Play }
+pub data App {
+  course: Course,
+  field: FieldNumber,
+  // The menu shows while this is none.
+  play: Play? = none,
+}
 
-pub fn App.new(chosen: Course, field: FieldNumber) -> App {
-  App { course: chosen, field, play: Play { day: chosen.lay_out(field) } }
+pub fn App.start_day(edit self) { @play = Play { day: @course.lay_out(@field) } }
+
+// Goes back to the menu, with a fresh field. After the last field comes the first.
+pub fn App.finish_day(edit self) {
+  @play = none
+  @field = @field +% 1
 }

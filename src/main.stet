@@ -12,7 +12,7 @@ import ./view
 
 // Scent Under the Snow: find the buried packs with a dog and two handlers.
 data Options {
-  course: Course = :patrol,  // how many packs are buried
+  course: Course = :patrol,  // the course that the menu starts on
   field: FieldNumber?,       // play this field again, and not a random one
 }
 
@@ -41,7 +41,7 @@ fn run_on_screen(edit app: App) -> ui.Ending {
 fn main() -> u8 {
   options = cli.read<Options>("scent") catch e { return cli.report(e) }
   field = options.field else u32(1 + Random.below(random_field_count))
-  var app = App.new(options.course, field)
+  var app = App { course: options.course, field }
   ending = run_on_screen(edit app) catch e {
     return io.report(1, "scent: can't use the terminal: {e}")
   }

@@ -13,7 +13,7 @@ with Env = FakeEnv.new(),
 test "q quits, and the terminal is put back" {
   // If the q were lost, the program would rightly keep running.
   run_as_written()
-  Stdin.after(1s, " ")
+  Stdin.after(1s, "\r ")
   Stdin.after(2s, "q")
   expect main() == 0 and Terminal.mode is :normal
   expect Stdout.out.contains("The dog")
@@ -35,4 +35,16 @@ test "the terminal is put back after SIGTERM" {
 test "it says so if there's no terminal" {
   Terminal.attached = false
   expect main() == 1 and Log.lines.any(line => line.contains("can't use the terminal"))
+}
+
+test "the options choose the course and the field" {
+  run_as_written()
+  Env.arguments = ["--course", "exam", "--field", "4294967295"]
+  Stdin.after(1s, "q")
+  expect main() == 0 and Stdout.out.contains("Rescue exam, field 4294967295")
+}
+
+test "a field that doesn't exist is refused" {
+  Env.arguments = ["--field", "4294967296"]
+  expect main() == 2
 }

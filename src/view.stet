@@ -3,6 +3,7 @@ import extra/term_ui as ui
 import extra/tui { Style }
 import ./app { App }
 import ./debrief_view
+import ./menu_view
 import ./play_view
 
 const page_columns = 80
@@ -28,11 +29,13 @@ fn show_page(edit state: App) {
     ui.label("{state.course.title}, field {state.field} ")
   })
 
-  if state.play.day.revealed_packs() is some(packs) {
-    debrief_view.show(state.play.day, packs, edit state.play.debrief_clue)
-  } else {
-    play_view.show(edit state.play)
-  }
-
+  show_stage(edit state)
   if ui.is_pressed(:char('q')) { ui.quit() }
+}
+
+fn show_stage(edit state: App) {
+  edit play = state.play else return menu_view.show(edit state)
+  packs = play.day.revealed_packs() else return play_view.show(edit play)
+  debrief_view.show(play.day, packs, edit play.debrief_clue)
+  if ui.is_pressed(:char('n')) { state.finish_day() }
 }

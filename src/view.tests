@@ -92,6 +92,19 @@ test "a lost day shows where the packs were, even with no clues" {
   expect screen_after("eejl").contains(each("Still buried: B1, D1.", " 1  •  ☆  •  ☆ ", "no clues"))
 }
 
+test "the menu starts the course that was chosen" {
+  menu = App { course: :patrol, field: 7 }
+  expect frame_after(menu, "").text().contains("Rescue exam     5 packs")
+  expect frame_after(menu, "\r").text().contains("Found 0/3")
+  expect frame_after(menu, "\x1b[B\r").text().contains(each("Rescue exam, field 7", "Found 0/5"))
+}
+
+test "n leads from the debrief to a fresh field, and does nothing during a search" {
+  expect screen_after("een").contains(each("Enter start", "field 2"))
+  expect screen_after("een\r").contains("Turn 1/12")
+  expect screen_after("n") == screen_after("")
+}
+
 type KeyChoice = Int where 0 <= it < 12
 
 test "the screen is the same wherever the packs are, as long as the clues are" (

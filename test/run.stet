@@ -1,6 +1,4 @@
 // Types into the built program, PROGRAM, on a terminal of its own, and checks what it draws.
-//
-// Keep this to starting, a key or two and quitting. Test whole screens with a ui.Session.
 import exec
 import net
 import settings
@@ -25,13 +23,16 @@ fn main() {
     input_permit: exec.any_input(),
   }
 
-  // To pass arguments, write "{program} ARG" in place of `program`.
   :started(child) = exec.start(program, options) else panic("it didn't start")
   terminal = Exec.stream(child, :input) else panic("it has no terminal")
   var screen = tui.Pane.new(80, 24, 0)
+  wait_for(terminal, edit screen, "Rescue exam")
+  terminal.add("\x1b[B\r".bytes)
   wait_for(terminal, edit screen, "Turn 1/12")
-  terminal.add("e".bytes)
-  wait_for(terminal, edit screen, "Turn 2/12")
+
+  // A whole day on the largest course, with a step and a sniff in each turn.
+  terminal.add("k e".repeat(12).bytes)
+  wait_for(terminal, edit screen, "Night falls, with 0 of 5 found.")
   terminal.add("q".bytes)
 
   // Read to the end, since it can't end while the terminal's buffer is full.
