@@ -7,7 +7,11 @@ pub data App {
   field: FieldNumber,
   // The menu shows while this is none.
   play: Play? = none,
+  shows_help: Bool = false,
+  is_confirming_quit: Bool = false,
 }
+
+pub fn App.is_searching(self) -> Bool { @play is some(current) and current.day.outcome() is none }
 
 pub fn App.start_day(edit self) { @play = Play { day: @course.lay_out(@field) } }
 

@@ -40,7 +40,10 @@ pub fn show(day: Search, packs: [Square], edit selected: Size) {
   }
 
   ui.spacer()
-  ui.label("Arrows step through the clues   n new day   q quit", style: Style { dim: true })
+  ui.label("Arrows step through the clues   n new day   ? help   q quit", style: Style {
+    dim: true,
+  })
+
   handle_keys(steps.size, edit selected)
 }
 

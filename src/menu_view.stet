@@ -18,7 +18,8 @@ pub fn show(edit state: App) {
   ui.column(height: :fill, gap: 1, padding: (12, 1), () => {
     ui.column(() => for line in picture { ui.label(line, style: Style { color: :cyan }) })
     ui.text(
-      "It's a training day, and scented packs lie buried in the snowfield. Read the wind, trust the dog, and have Ana and Ben dig up every pack before nightfall."
+      "It's a training day, and scented packs lie buried in the snowfield. Read the wind, "
+        + "trust the dog, and have Ana and Ben dig up every pack before nightfall."
     )
     chosen = ui.list("courses", Course.all.size, Size(Int(state.course)), index => {
       option = Course.all[index]
@@ -28,6 +29,6 @@ pub fn show(edit state: App) {
     state.course = Course.all[chosen]
   })
 
-  ui.label("Up and Down choose   Enter start   q quit", style: Style { dim: true })
+  ui.label("Up and Down choose   Enter start   ? help   q quit", style: Style { dim: true })
   if ui.is_pressed(:enter) { state.start_day() }
 }

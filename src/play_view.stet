@@ -62,7 +62,7 @@ fn show_keys(selected: Role) {
   }
 
   ui.label("Arrows walk   {work}", style: muted)
-  ui.label("Tab or 1-3 who   e end turn   m map   q quit", style: muted)
+  ui.label("Tab or 1-3 who   e end turn   m map   ? help   q quit", style: muted)
 }
 
 fn show_tabs(state: Play) {

@@ -3,6 +3,7 @@ import extra/term_ui as ui
 import extra/tui { Style }
 import ./app { App }
 import ./debrief_view
+import ./help_view
 import ./menu_view
 import ./play_view
 
@@ -29,8 +30,22 @@ fn show_page(edit state: App) {
     ui.label("{state.course.title}, field {state.field} ")
   })
 
-  show_stage(edit state)
-  if ui.is_pressed(:char('q')) { ui.quit() }
+  if state.shows_help { help_view.show() } else { show_stage(edit state) }
+  if ui.is_pressed(:char('?')) { state.shows_help = not state.shows_help }
+  if ui.is_pressed(:escape) { state.shows_help = false }
+  if ui.is_pressed(:char('q')) {
+    if state.is_searching() { state.is_confirming_quit = true } else { ui.quit() }
+  }
+
+  if state.is_confirming_quit { confirm_quit(edit state) }
+}
+
+fn confirm_quit(edit state: App) {
+  ui.dialog("quit", "Call off the search?", () => {
+    ui.label("y quit   n keep searching", align: :center)
+    if ui.is_pressed(:char('y')) { ui.quit() }
+    if ui.is_pressed(:char('n')) or ui.is_pressed(:escape) { state.is_confirming_quit = false }
+  })
 }
 
 fn show_stage(edit state: App) {

@@ -1,8 +1,10 @@
 // A Session runs the view with no terminal.
 import extra/tui { Frame }
+import ./course { Course }
 import ./grid { Square }
 import ./play { Play }
 import ./samples
+import ./trainee
 
 fn app_with(packs: [Square]) -> App {
   App { course: :puppy, field: 1, play: Play { day: samples.day_with(packs) } }
@@ -103,6 +105,50 @@ test "n leads from the debrief to a fresh field, and does nothing during a searc
   expect screen_after("een").contains(each("Enter start", "field 2"))
   expect screen_after("een\r").contains("Turn 1/12")
   expect screen_after("n") == screen_after("")
+}
+
+test "the help fits on the screen, and the search waits behind it" {
+  expect screen_after("?").contains(each("Dig up every pack", "in ten do."))
+  expect screen_after("?e l" + each("?", "\x1b")) == screen_after("")
+}
+
+fn quits_after(keys: Str) -> Bool {
+  var state = app_with([1, 3]), session = ui.Session.new((80, 24))
+  session.send_keys(keys)
+  _ = render(edit session, edit state)
+  session.has_quit()
+}
+
+test "q asks first only if a search would be lost" {
+  expect quits_after(each("qy", "eeq"))
+  expect not quits_after(each("q", "qny"))
+  expect screen_after("qe n") == screen_after("")
+}
+
+test "whatever is typed, everything fits on the screen" (field: u32, choices: List<u8>) {
+  var state = App { course: :patrol, field }, session = ui.Session.new((80, 24))
+  state.start_day()
+  _ = render(edit session, edit state)
+  for choice in choices {
+    events = session.active_events()
+    session.send_event(events[choice % events.size])
+    frame = render(edit session, edit state)
+    if session.has_quit() { return }
+    expect not frame.text().contains("…")
+  }
+}
+
+test "every page of a whole day's debrief fits on the screen" {
+  set_time_limit(120s)
+  var day = Course.exam.lay_out(u32(each(1..=3)))
+  trainee.play_day(edit day)
+  for index in 0..day.log.size {
+    state = App { course: :exam, field: 1, play: Play { day, debrief_clue: index } }
+    screen = frame_after(state, "").text()
+    expect screen.contains("Clue {index + 1} of")
+      and screen.contains("q quit")
+      and not screen.contains("…")
+  }
 }
 
 type KeyChoice = Int where 0 <= it < 12

@@ -1,0 +1,50 @@
+// The page that explains the game.
+import extra/term_ui as ui
+import extra/tui { Style }
+
+const topics: List<(Text, Text)> = [
+  (
+    "Goal",
+    "Dig up every pack before the last turn ends. Each turn, the dog and both handlers have "
+      + "effort to spend, in any order.",
+  ),
+  (
+    "Snow",
+    "A step costs 1, or 2 into powder and 3 into deep powder. Where a handler has walked, the "
+      + "snow stays firm for everyone.",
+  ),
+  (
+    "Scent",
+    "It drifts downwind in a plume: short and wide in a light wind, long and narrow in a "
+      + "strong one. It's stronger downhill and weaker uphill. A hollow doubles it, and gathers "
+      + "more from all around. Plumes add up, and a pack still smells once it's dug up.",
+  ),
+  (
+    "Dog",
+    "She smells packs on the yellow squares, so a reading of 0 clears them all. Cross two "
+      + "readings to close in on a pack.",
+  ),
+  (
+    "Handlers",
+    "A probe says for certain whether their own square has a pack. Digging costs more, but "
+      + "it's the only way to get one out.",
+  ),
+  (
+    "Helper",
+    "It counts every way to place the packs that fits your clues. A square goes blank when "
+      + "none of them puts a pack there. A digit says how many in ten do.",
+  ),
+]
+
+pub fn show() {
+  ui.column(height: :fill, gap: 1, padding: (1, 1), () => {
+    for (title, body) in topics {
+      ui.row(() => {
+        ui.label(title, style: Style { bold: true }, width: :fixed(10))
+        ui.text(body, width: :fill)
+      })
+    }
+  })
+
+  ui.label("? or Esc go back", style: Style { dim: true })
+}
