@@ -74,6 +74,7 @@ pub fn Search.forecast(self) -> Wind? { @winds.get(@turn + 1) }
 // The helper map as it stood after this many clues.
 pub fn Search.map_after(self, clue_count: Size) -> HelperMap {
   require clue_count <= @log.size
+  claim every pack in @packs { result.verdict(pack) is not :cleared }
 
   if clue_count == 0 { helper.survey(@terrain, [], @packs.size) } else { @log[clue_count - 1].map }
 }
