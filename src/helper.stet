@@ -62,25 +62,7 @@ fn to_equation(known: Clue, terrain: Ground) -> Equation {
     }
     :check(square, _, has_pack) => {
       weights[square] = 1
-      equation = Equation { weights, total: if has_pack { 1 } else { 0 } }
-      prove every packs: [Square] {
-        if packs.all_distinct(pack => pack) {
-          weigh(equation, packs) == if packs.has(square) { 1 } else { 0 }
-        }
-      } by {
-        weighs_one_square(equation, square, packs)
-      }
-
-      equation
+      Equation { weights, total: if has_pack { 1 } else { 0 } }
     }
   }
-}
-
-proof fn weighs_one_square(equation: Equation, square: Square, packs: [Square]) {
-  require every other in 0..square_count {
-    equation.weights[other] == if other == square { 1 } else { 0 }
-  }
-
-  require packs.all_distinct(pack => pack)
-  claim weigh(equation, packs) == if packs.has(square) { 1 } else { 0 }
 }

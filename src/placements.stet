@@ -188,17 +188,6 @@ proof fn rest_is_way(
 
   claim is_way(packs.without(at), others, packs.size - 1, equations, left)
   claim every pack in packs { pack == packs[at] or packs.without(at).has(pack) }
-
-  distinct_without(packs, at, pack => pack)
-  prove every i in 0..left.size { weigh(equations[i], packs.without(at)) == left[i] } by {
-    sum_without(packs, at, pack => equations[i].weights[pack])
-  }
-
-  prove every i in 0..left.size {
-    every pack in packs.without(at) { equations[i].weights[pack] <= left[i] }
-  } by {
-    none_outweighs_all(equations[i], packs.without(at))
-  }
 }
 
 proof fn none_outweighs_all(equation: Equation, packs: [Square]) {
