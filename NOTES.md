@@ -17,3 +17,18 @@
 5. Nobody spends effort that they don't have, and an order that's refused costs me nothing.
 6. The wind only shifts between turns.
 7. The screen gives nothing away: until the day is over, it shows only what my clues have told me.
+
+## Other rules
+- A square holds one pack at most. Any square may, even the one where the team starts.
+- Team members may share a square, and act in any order. Unused effort isn't carried over.
+- Snow that a handler has walked on costs 1 from then on, for everyone. The dog leaves no trail.
+- How deep the snow is has no effect on scent.
+- Each pack's share of a reading is rounded down to whole points before the shares are added.
+- The wind swings by an eighth or a quarter of a circle each turn, and its force changes by one step
+  at most. The forecast for the next turn is always right.
+- Repeated work is refused: a sniff on the same square in the same wind, or a second probe or dig on
+  a square, unless it's to dig up a strike. Work on a square that the helper cleared is allowed.
+- The helper's chances are rounded down.
+- The debrief's sharpest clue is the one that ruled out the largest share of the placements left.
+- A new day after the debrief uses the next field number. Nothing is saved between runs.
+- While the terminal is smaller than 80 by 24, the game waits and takes no orders.
