@@ -9,6 +9,11 @@ pub type Square = Int where 0 <= it < square_count
 
 pub const all_squares: List<Square> = List.filled_by(square_count, index => Square(index))
 
+pub proof fn squares_are_distinct() {
+  claim all_squares.all_distinct(square => square)
+  claim every square: Square { all_squares[square] == square }
+}
+
 pub table Heading | east_by: Int | south_by: Int {
   north           | 0            | -1
   east            | 1            | 0

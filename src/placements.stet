@@ -1,6 +1,8 @@
 // Counts the ways to place the packs that satisfy some equations. It knows nothing of dogs or snow.
 //
 // A placement is a set of squares, with one pack on each.
+part proofs/placements
+
 import ./grid { Square, square_count }
 
 pub type PerSquare = [Size; square_count]
@@ -22,29 +24,84 @@ pub spec fn weigh(equation: Equation, packs: [Square]) -> Int {
   packs.sum(pack => equation.weights[pack])
 }
 
+pub spec fn satisfies(packs: [Square], equations: [Equation]) -> Bool {
+  every equation in equations { weigh(equation, packs) == equation.total }
+}
+
+// Every placement of this many packs, once each.
+pub spec fn all_placements(pack_count: Int) -> [[Square]] {
+  opaque
+  choices(grid.all_squares, pack_count)
+}
+
+// Lists the ways to choose `need` of these squares: those without the last, and then those with it.
+spec fn choices(squares: [Square], need: Int) -> [[Square]] {
+  last = squares.last() else return if need == 0 { [[]] } else { [] }
+  rest = squares[..squares.size - 1]
+  choices(rest, need) + choices(rest, need - 1).map(packs => packs + [last])
+}
+
+pub proof fn only_placements_are_listed(pack_count: Int) {
+  claim every packs in all_placements(pack_count) { is_placement(packs, pack_count) }
+
+  grid.squares_are_distinct()
+  choices_are_placements(grid.all_squares, pack_count)
+}
+
+// The list has each placement with its packs in the order of the squares.
+pub spec fn as_listed(packs: [Square]) -> [Square] {
+  opaque
+  grid.all_squares.filter(square => packs.has(square))
+}
+
+pub proof fn every_placement_is_listed(packs: [Square]) {
+  require packs.all_distinct(pack => pack)
+  claim is_permutation(as_listed(packs), packs)
+  claim all_placements(packs.size).has(as_listed(packs))
+
+  grid.squares_are_distinct()
+  prove every pack in packs { grid.all_squares[pack] == pack }
+  picks_each_once(grid.all_squares, packs)
+  picked_is_a_choice(grid.all_squares, packs)
+}
+
 pub fn count(equations: [Equation], pack_count: Size) -> Census {
-  // No placement that satisfies the equations is missed.
-  claim every packs: [Square] {
-    if is_placement(packs, pack_count)
-        and every equation in equations { weigh(equation, packs) == equation.total } {
-      every pack in packs { result.by_square[pack] > 0 }
-    }
+  // The counts are what you'd get by trying every placement.
+  spec listed = all_placements(pack_count)
+  claim result.placements == listed.count(packs => satisfies(packs, equations))
+  claim every square: Square {
+    result.by_square[square]
+      == listed.count(packs => satisfies(packs, equations) and packs.has(square))
   }
 
-  owed = equations.map(equation => equation.total)
-  candidates = grid.all_squares.filter(square => is_within(equations, owed, square))
-  prove every packs: [Square] {
-    if every equation in equations { weigh(equation, packs) == equation.total } {
-      every pack in packs { candidates.has(pack) }
+  // So no placement that satisfies the equations is missed.
+  claim every packs: [Square] {
+    if is_placement(packs, pack_count) and satisfies(packs, equations) {
+      every pack in packs { result.by_square[pack] > 0 }
     }
   } by {
-    prove every pack in packs {
-      every i in 0..equations.size { equations[i].weights[pack] <= owed[i] }
+    every_placement_is_listed(packs)
+    prove every equation in equations {
+      weigh(equation, as_listed(packs)) == weigh(equation, packs)
     }
 
-    prove every pack in packs {
-      grid.all_squares[pack] == pack and is_within(equations, owed, pack)
-    }
+    prove satisfies(as_listed(packs), equations)
+  }
+
+  proof grid.squares_are_distinct()
+  owed = equations.map(equation => equation.total)
+  candidates = grid.all_squares.filter(square => is_within(equations, owed, square))
+  prove every wanted: Square? {
+    ways(candidates, pack_count, equations, owed, wanted)
+      == listed.count(packs => is_way(packs, equations, owed, wanted))
+  } by {
+    prove candidates == grid.all_squares.filter(square => stays_within(equations, owed, square))
+    only_within(owed, grid.all_squares, pack_count, equations, owed, wanted)
+    ways_are_listed(grid.all_squares, pack_count, equations, owed, wanted)
+  }
+
+  prove every packs in listed {
+    is_way(packs, equations, owed, none) == satisfies(packs, equations)
   }
 
   var by_square: PerSquare = [0; square_count]
@@ -52,22 +109,8 @@ pub fn count(equations: [Equation], pack_count: Size) -> Census {
   Census { placements, by_square }
 }
 
-// Whether `packs` is one of the ways that `count_among` has to count.
-spec fn is_way(
-  packs: [Square],
-  candidates: [Square],
-  need: Int,
-  equations: [Equation],
-  owed: [Int],
-) -> Bool {
-  is_placement(packs, need)
-    and every pack in packs { candidates.has(pack) }
-    and owed.size == equations.size
-    and every i in 0..equations.size { weigh(equations[i], packs) == owed[i] }
-}
-
 // Counts the ways to put `need` packs on `candidates` so that each equation gets what it's still
-// `owed`, and adds each way to the squares that it uses. No candidate gives more than is owed.
+// `owed`, and adds each way to the squares that it uses.
 fn count_among(
   candidates: [Square],
   need: Size,
@@ -76,31 +119,46 @@ fn count_among(
   edit by_square: PerSquare,
 ) -> Size {
   require owed.size == equations.size
-  claim every square in 0..square_count { by_square[square] >= (old by_square)[square] }
-  claim every packs: [Square] {
-    if is_way(packs, candidates, need, equations, owed) {
-      result > 0 and every pack in packs { by_square[pack] > 0 }
-    }
+  proved require candidates.all_distinct(square => square)
+  proved require every square in candidates { stays_within(equations, owed, square) }
+  claim result == ways(candidates, need, equations, owed, none)
+  claim every square: Square {
+    by_square[square] == (old by_square)[square] + ways(candidates, need, equations, owed, square)
   }
 
-  debt = owed.find_where(amount => amount != 0)
-    else return count_freely(candidates, need, edit by_square)
-  if need == 0 { return 0 }
+  debt = owed.find_where(amount => amount != 0) else {
+    prove every wanted: Square? {
+      ways(candidates, need, equations, owed, wanted) == free_ways(candidates, need, wanted)
+    } by {
+      all_free(candidates, need, equations, owed, wanted)
+    }
+
+    return count_freely(candidates, need, edit by_square)
+  }
+
+  if need == 0 {
+    prove every wanted: Square? { ways(candidates, 0, equations, owed, wanted) == 0 } by {
+      none_to_place(candidates, equations, owed, wanted)
+    }
+
+    return 0
+  }
 
   // Some pack has to pay toward that debt, and few squares can. Once all the placements with such a
   // square are counted, it's left out of the rest, so that none is counted twice.
   var total: Size = 0, unused = copy candidates
   for done, payer in candidates {
-    invariant every square in 0..square_count { by_square[square] >= (old by_square)[square] }
+    invariant unused.all_distinct(square => square)
+    invariant every square in candidates[done..] { unused.has(square) }
     invariant every square in unused {
       equations[debt].weights[square] == 0 or candidates[done..].has(square)
     }
 
-    invariant every packs: [Square] {
-      if is_way(packs, candidates, need, equations, owed) {
-        is_way(packs, unused, need, equations, owed)
-          or (total > 0 and every pack in packs { by_square[pack] > 0 })
-      }
+    invariant total + ways(unused, need, equations, owed, none)
+      == ways(candidates, need, equations, owed, none)
+    invariant every square: Square {
+      by_square[square] + ways(unused, need, equations, owed, square)
+        == (old by_square)[square] + ways(candidates, need, equations, owed, square)
     }
 
     if equations[debt].weights[payer] == 0 { continue }
@@ -113,22 +171,27 @@ fn count_among(
       unused.filter(square => is_within(equations, left, square))
     }
 
-    ways = count_among(others, need - 1, equations, left, edit by_square)
-    by_square[payer] += ways
-    total += ways
-    prove every packs: [Square] {
-      if is_way(packs, before, need, equations, owed) and packs.has(payer) {
-        total > 0 and every pack in packs { by_square[pack] > 0 }
-      }
+    prove left == after_paying(equations, owed, payer)
+    prove need == 1 or others == unused.filter(square => stays_within(equations, left, square))
+    prove every wanted: Square? {
+      ways(before, need, equations, owed, wanted)
+        == ways(unused, need, equations, owed, wanted)
+          + ways(others, need - 1, equations, left, still(wanted, payer))
     } by {
-      if packs.find(payer) is some(at) {
-        rest_is_way(packs, at, before, others, equations, owed, left)
-      }
+      split_on(payer, before, need, equations, owed, wanted)
+      only_within(left, unused, need - 1, equations, left, still(wanted, payer))
+      none_to_place(unused, equations, left, still(wanted, payer))
     }
+
+    proof hopeless(others, need - 1, equations, left, payer)
+
+    found = count_among(others, need - 1, equations, left, edit by_square)
+    by_square[payer] += found
+    total += found
   }
 
-  prove every packs: [Square] { not is_way(packs, unused, need, equations, owed) } by {
-    weightless(equations[debt], packs)
+  prove every wanted: Square? { ways(unused, need, equations, owed, wanted) == 0 } by {
+    unpayable(debt, unused, need, equations, owed, wanted)
   }
 
   total
@@ -136,25 +199,32 @@ fn count_among(
 
 // When nothing is owed, the candidates all weigh nothing, so any `need` of them will do.
 fn count_freely(candidates: [Square], need: Size, edit by_square: PerSquare) -> Size {
-  claim every square in 0..square_count { by_square[square] >= (old by_square)[square] }
-  claim every packs: [Square] {
-    if is_placement(packs, need) and every pack in packs { candidates.has(pack) } {
-      result > 0 and every pack in packs { by_square[pack] > 0 }
-    }
-  } by {
-    pigeonhole(packs, pack => pack, candidates)
+  proved require candidates.all_distinct(square => square)
+  claim result == free_ways(candidates, need, none)
+  claim every square: Square {
+    by_square[square] == (old by_square)[square] + free_ways(candidates, need, square)
   }
 
+  proof binomial_of_none(candidates.size)
   if need == 0 { return 1 }
   if candidates.size < need { return 0 }
   ways_each = choose(candidates.size - 1, need - 1)
-  for square in candidates { by_square[square] += ways_each }
+  for done, square in candidates {
+    invariant every other: Square {
+      by_square[other]
+        == (old by_square)[other] + if candidates[..done].has(other) { ways_each } else { 0 }
+    }
+
+    by_square[square] += ways_each
+  }
+
   choose(candidates.size, need)
 }
 
 // No weight is negative, so a square that gives an equation more than it's owed can't hold a pack.
 fn is_within(equations: [Equation], owed: [Int], square: Square) -> Bool {
   require owed.size == equations.size
+  claim result == stays_within(equations, owed, square)
 
   every i, equation in equations { equation.weights[square] <= owed[i] }
 }
@@ -162,39 +232,9 @@ fn is_within(equations: [Equation], owed: [Int], square: Square) -> Bool {
 // The number of ways to pick `k` things out of `n`.
 fn choose(n: Size, k: Size) -> Size {
   require k <= n
-  claim result >= 1
+  claim result == binomial(n, k)
 
+  proof binomial_of_none(n)
+  prove if k > 0 { binomial(n, k) * k == binomial(n - 1, k - 1) * n } by { binomial_step(n, k) }
   if k == 0 { 1 } else { choose(n - 1, k - 1) * n / k }
-}
-
-// Taking one pack out of a way leaves a way to pay what's then left, from the squares within that.
-proof fn rest_is_way(
-  packs: [Square],
-  at: Int,
-  before: [Square],
-  others: [Square],
-  equations: [Equation],
-  owed: [Int],
-  left: [Int],
-) {
-  require 0 <= at < packs.size, is_way(packs, before, packs.size, equations, owed)
-  require left.size == owed.size
-  require every i in 0..left.size { left[i] == owed[i] - equations[i].weights[packs[at]] }
-  require packs.size == 1 or every square in before {
-    if square != packs[at] and every i in 0..left.size { equations[i].weights[square] <= left[i] } {
-      others.has(square)
-    }
-  }
-
-  claim is_way(packs.without(at), others, packs.size - 1, equations, left)
-  claim every pack in packs { pack == packs[at] or packs.without(at).has(pack) }
-}
-
-proof fn none_outweighs_all(equation: Equation, packs: [Square]) {
-  about weigh
-  claim every pack in packs { equation.weights[pack] <= weigh(equation, packs) }
-}
-
-proof fn weightless(equation: Equation, packs: [Square]) {
-  claim if every pack in packs { equation.weights[pack] == 0 } { weigh(equation, packs) == 0 }
 }
