@@ -19,6 +19,10 @@ pub spec fn fits(clue: Clue, terrain: Ground, packs: [Square]) -> Bool {
   }
 }
 
+pub spec fn all_fit(clues: [Clue], terrain: Ground, packs: [Square]) -> Bool {
+  every known in clues { fits(known, terrain, packs) }
+}
+
 // Where the clue was taken.
 pub fn Clue.square(self) -> Square {
   match self {

@@ -2,7 +2,9 @@
 import ./clue { Clue }
 import ./grid { Square, square_count }
 import ./ground { Ground }
-import ./placements { Census, Equation, PerSquare, is_placement, weigh }
+import ./placements {
+  Census, Equation, PerSquare, all_placements, as_listed, is_placement, satisfies, weigh,
+}
 import ./scent
 
 pub type Verdict =
@@ -11,9 +13,26 @@ pub type Verdict =
   | open(percent: Int)
   | certain
 
-pub data HelperMap { census: Census }
+pub type HelperMap { pub readonly census: Census }
+  claim every ways in @census.by_square { ways <= @census.placements }
+
+// The placements of the packs that would have given all of these clues.
+pub spec fn fitting(terrain: Ground, clues: [Clue], pack_count: Int) -> [[Square]] {
+  all_placements(pack_count).filter(packs => clue.all_fit(clues, terrain, packs))
+}
+
+// Whether the map has counted just the placements that fit these clues, in all and on each square.
+pub spec fn HelperMap.is_exact(self, terrain: Ground, clues: [Clue], pack_count: Int) -> Bool {
+  opaque
+  fits = fitting(terrain, clues, pack_count)
+  @census.placements == fits.size and every square in 0..square_count {
+    @census.by_square[square] == fits.count(packs => packs.has(square))
+  }
+}
 
 pub fn survey(terrain: Ground, clues: [Clue], pack_count: Size) -> HelperMap {
+  claim result.is_exact(terrain, clues, pack_count)
+
   // A square is cleared only when no placement of the packs that fits the clues puts one there.
   claim every packs: [Square] {
     if is_placement(packs, pack_count)
@@ -23,10 +42,83 @@ pub fn survey(terrain: Ground, clues: [Clue], pack_count: Size) -> HelperMap {
   }
 
   equations = clues.map(known => to_equation(known, terrain))
+  proof placements.only_placements_are_listed(pack_count)
+  prove every packs in all_placements(pack_count) {
+    satisfies(packs, equations) == clue.all_fit(clues, terrain, packs)
+  } by {
+    prove every i in 0..clues.size {
+      clue.fits(clues[i], terrain, packs) == (weigh(equations[i], packs) == equations[i].total)
+    }
+  }
+
   HelperMap { census: placements.count(equations, pack_count) }
 }
 
+// What an exact map tells the player about a square, whatever the clues are.
+pub proof fn verdicts_are_right(
+  map: HelperMap,
+  terrain: Ground,
+  clues: [Clue],
+  pack_count: Size,
+  square: Square,
+) {
+  require map.is_exact(terrain, clues, pack_count)
+
+  spec fits = fitting(terrain, clues, pack_count)
+
+  // It's cleared when no placement that fits puts a pack there, and only then.
+  claim (map.verdict(square) is :cleared) == not any packs: [Square] {
+    is_placement(packs, pack_count) and clue.all_fit(clues, terrain, packs) and packs.has(square)
+  }
+
+  // It's certain when some placement fits, and every one that does puts a pack there.
+  claim (map.verdict(square) is :certain)
+    == (not fits.is_empty() and every packs: [Square] {
+      if is_placement(packs, pack_count) and clue.all_fit(clues, terrain, packs) {
+        packs.has(square)
+      }
+    })
+
+  // Otherwise its chance is the share of them that do, rounded down.
+  claim if map.verdict(square) is :open(percent) {
+    percent * fits.size <= 100 * fits.count(packs => packs.has(square)) < (percent + 1) * fits.size
+  }
+
+  placements.only_placements_are_listed(pack_count)
+  prove every packs in fits {
+    is_placement(packs, pack_count) and clue.all_fit(clues, terrain, packs)
+  }
+
+  prove every packs: [Square] {
+    if is_placement(packs, pack_count) and clue.all_fit(clues, terrain, packs) {
+      fits.has(as_listed(packs)) and as_listed(packs).has(square) == packs.has(square)
+    }
+  } by {
+    placements.every_placement_is_listed(packs)
+    prove every known in clues { clue.fits(known, terrain, as_listed(packs)) } by {
+      order_is_ignored(known, terrain, as_listed(packs), packs)
+    }
+  }
+
+  prove map.census.placements == fits.size
+    and map.census.by_square[square] == fits.count(packs => packs.has(square))
+  if fits.first_where(packs => packs.has(square)) is some(with_pack) {
+    prove is_placement(with_pack, pack_count) and clue.all_fit(clues, terrain, with_pack)
+  }
+
+  if fits.first_where(packs => not packs.has(square)) is some(without) {
+    prove is_placement(without, pack_count) and clue.all_fit(clues, terrain, without)
+  }
+}
+
+proof fn order_is_ignored(known: Clue, terrain: Ground, packs: [Square], reordered: [Square]) {
+  require is_permutation(packs, reordered)
+  claim clue.fits(known, terrain, packs) == clue.fits(known, terrain, reordered)
+}
+
 pub fn HelperMap.verdict(self, square: Square) -> Verdict {
+  claim never panics
+
   ways = @census.by_square[square]
   if ways == 0 { return :cleared }
   if ways == @census.placements { :certain } else { :open(100 * ways / @census.placements) }

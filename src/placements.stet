@@ -42,7 +42,9 @@ spec fn choices(squares: [Square], need: Int) -> [[Square]] {
 }
 
 pub proof fn only_placements_are_listed(pack_count: Int) {
-  claim every packs in all_placements(pack_count) { is_placement(packs, pack_count) }
+  claim every packs in all_placements(pack_count) {
+    is_placement(packs, pack_count) and packs.size <= square_count
+  }
 
   grid.squares_are_distinct()
   choices_are_placements(grid.all_squares, pack_count)

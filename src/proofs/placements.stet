@@ -266,7 +266,7 @@ proof fn ways_are_listed(
 proof fn choices_are_placements(squares: [Square], need: Int) {
   require squares.all_distinct(square => square)
   claim every packs in choices(squares, need) {
-    is_placement(packs, need) and every pack in packs { squares.has(pack) }
+    is_placement(packs, need) and need <= squares.size and every pack in packs { squares.has(pack) }
   }
 
   if squares.last() is some(last) {
