@@ -36,6 +36,10 @@ pub type Search {
   claim every entry in @log {
     entry.turn <= @turn and if entry.clue is :reading(_, air, _) { air == @winds[entry.turn] }
   }
+  // Each helper map knows all of the clues up to its own, and nothing else.
+  claim every index, entry in @log {
+    entry.map.is_exact(@terrain, clues_in(@log[..index + 1]), @packs.size)
+  }
   // The helper map has never cleared a square that really holds a pack.
   claim every entry in @log {
     every pack in @packs { entry.map.verdict(pack) is not :cleared }
@@ -46,6 +50,19 @@ pub type Search {
   }
   // So the wind only shifts between turns.
   claim every method except [end_turn] { @turn == old @turn }
+  // Only a sniff, a probe or a dig gives a clue.
+  claim every method except [sniff, check, record] { @log == old @log }
+
+pub spec fn clues_in(log: [Entry]) -> [Clue] { log.map(entry => entry.clue) }
+
+// Whether `after` has the same log as `before`, but for one new entry.
+spec fn logs_one(before: Search, after: Search, role: Role, fresh: Clue) -> Bool {
+  after.log.last() is some(entry)
+    and after.log == before.log + [entry]
+    and entry.turn == before.turn
+    and entry.role == role
+    and entry.clue == fresh
+}
 
 pub fn Search.new(
   terrain: Ground,
@@ -58,6 +75,7 @@ pub fn Search.new(
   }
 
   require not winds.is_empty()
+  claim result.log.is_empty()
 
   Search { packs, winds, terrain, team: Team.new(start) }
 }
@@ -74,12 +92,36 @@ pub fn Search.forecast(self) -> Wind? { @winds.get(@turn + 1) }
 // The helper map as it stood after this many clues.
 pub fn Search.map_after(self, clue_count: Size) -> HelperMap {
   require clue_count <= @log.size
+  claim result.is_exact(@terrain, clues_in(@log[..clue_count]), @packs.size)
   claim every pack in @packs { result.verdict(pack) is not :cleared }
 
   if clue_count == 0 { helper.survey(@terrain, [], @packs.size) } else { @log[clue_count - 1].map }
 }
 
-pub fn Search.map(self) -> HelperMap { @map_after(@log.size) }
+pub fn Search.map(self) -> HelperMap {
+  claim result.is_exact(@terrain, clues_in(@log), @packs.size)
+
+  // A square is cleared when no placement that fits the clues puts a pack there, and only then.
+  claim every square: Square {
+    (result.verdict(square) is :cleared) == not any packs: [Square] {
+      is_placement(packs, @packs.size)
+        and clue.all_fit(clues_in(@log), @terrain, packs)
+        and packs.has(square)
+    }
+  } by {
+    helper.verdicts_are_right(result, @terrain, clues_in(@log), @packs.size, square)
+  }
+
+  // Nobody is sent to dig where there's no pack.
+  claim every square: Square {
+    if result.verdict(square) is :certain { @packs.has(square) }
+  } by {
+    helper.verdicts_are_right(result, @terrain, clues_in(@log), @packs.size, square)
+    prove clue.all_fit(clues_in(@log), @terrain, @packs)
+  }
+
+  @map_after(@log.size)
+}
 
 // The packs that have been dug up.
 pub fn Search.found(self) -> List<Square> {
@@ -106,6 +148,12 @@ pub fn Search.step(edit self, role: Role, heading: Heading) {
 // The dog takes a reading where it stands.
 pub fn Search.sniff(edit self) {
   claim if fails { identical(self, old self) }
+  claim if succeeds {
+    @log.last() is some(entry)
+      and entry.clue is :reading(nose, _, _)
+      and nose == (old @team).member(:dog).square
+      and logs_one(old self, self, :dog, entry.clue)
+  }
 
   (nose, air) = (@team.member(:dog).square, @wind())
   @refuse_if_over()
@@ -120,6 +168,10 @@ pub fn Search.sniff(edit self) {
 // A handler probes or digs where they stand.
 pub fn Search.check(edit self, role: Role, tool: Tool) {
   claim if fails { identical(self, old self) }
+  spec here = (old @team).member(role).square
+  claim if succeeds {
+    logs_one(old self, self, role, :check(here, tool, @packs.has(here)))
+  }
 
   square = @team.member(role).square
   @refuse_if_over()
@@ -154,6 +206,7 @@ fn makes_pointless(known: Clue, square: Square, tool: Tool) -> Bool {
 fn Search.record(edit self, role: Role, fresh: Clue) {
   proved require clue.fits(fresh, @terrain, @packs)
   proved require if fresh is :reading(_, air, _) { air == @winds[@turn] }
+  claim logs_one(old self, self, role, fresh)
 
   var clues = @log.map(entry => entry.clue)
   clues.push(fresh)
