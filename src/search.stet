@@ -50,6 +50,8 @@ pub type Search {
   }
   // So the wind only shifts between turns.
   claim every method except [end_turn] { @turn == old @turn }
+  // Only the four orders move the team or change its effort, and each says how.
+  claim every method except [step, sniff, check, end_turn] { @team == old @team }
   // Only a sniff, a probe or a dig gives a clue.
   claim every method except [sniff, check, record] { @log == old @log }
 
@@ -75,7 +77,7 @@ pub fn Search.new(
   }
 
   require not winds.is_empty()
-  claim result.log.is_empty()
+  claim result.log.is_empty() and result.turn == 0 and result.team == Team.new(start)
 
   Search { packs, winds, terrain, team: Team.new(start) }
 }
@@ -139,7 +141,9 @@ pub fn Search.revealed_packs(self) -> List<Square>? {
 }
 
 pub fn Search.step(edit self, role: Role, heading: Heading) {
+  claim succeeds == ((old self).outcome() is none and (old @team).can_step(role, heading, @terrain))
   claim if fails { identical(self, old self) }
+  claim if succeeds { @team.has_stepped(old @team, role, heading, @terrain) }
 
   @refuse_if_over()
   @team.step(role, heading, @terrain)
@@ -147,11 +151,19 @@ pub fn Search.step(edit self, role: Role, heading: Heading) {
 
 // The dog takes a reading where it stands.
 pub fn Search.sniff(edit self) {
+  spec dog = (old @team).member(:dog)
+  spec is_repeat = any entry in old @log {
+    entry.clue is :reading(nose, air, _) and nose == dog.square and air == (old self).wind()
+  }
+
+  claim succeeds == ((old self).outcome() is none and not is_repeat and dog.effort >= sniff_effort)
   claim if fails { identical(self, old self) }
+  claim if succeeds { @team.has_spent(old @team, :dog, sniff_effort) }
   claim if succeeds {
     @log.last() is some(entry)
-      and entry.clue is :reading(nose, _, _)
-      and nose == (old @team).member(:dog).square
+      and entry.clue is :reading(nose, air, _)
+      and nose == dog.square
+      and air == (old self).wind()
       and logs_one(old self, self, :dog, entry.clue)
   }
 
@@ -167,8 +179,21 @@ pub fn Search.sniff(edit self) {
 
 // A handler probes or digs where they stand.
 pub fn Search.check(edit self, role: Role, tool: Tool) {
-  claim if fails { identical(self, old self) }
   spec here = (old @team).member(role).square
+  spec effort = if tool == :probe { probe_effort } else { dig_effort }
+  spec is_repeat = any entry in old @log {
+    entry.clue is :check(square, used, has_pack)
+      and square == here
+      and (tool == :probe or used == :shovel or not has_pack)
+  }
+
+  claim succeeds
+    == ((old self).outcome() is none
+      and role != :dog
+      and not is_repeat
+      and (old @team).member(role).effort >= effort)
+  claim if fails { identical(self, old self) }
+  claim if succeeds { @team.has_spent(old @team, role, effort) }
   claim if succeeds {
     logs_one(old self, self, role, :check(here, tool, @packs.has(here)))
   }
@@ -182,7 +207,17 @@ pub fn Search.check(edit self, role: Role, tool: Tool) {
 }
 
 pub fn Search.end_turn(edit self) {
+  claim succeeds == ((old self).outcome() is none)
   claim if fails { identical(self, old self) }
+  claim if succeeds and old @turn + 1 < @winds.size {
+    @turn == old @turn + 1 and not @is_dark and @team.has_rested(old @team)
+  }
+
+  // The forecast is always right.
+  claim if succeeds and (old self).forecast() is some(next) { @wind() == next }
+  claim if succeeds and old @turn + 1 == @winds.size {
+    @is_dark and @turn == old @turn and @team == old @team
+  }
 
   @refuse_if_over()
   if @turn + 1 == @winds.size {
