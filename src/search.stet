@@ -36,6 +36,10 @@ pub type Search {
   claim every entry in @log {
     entry.turn <= @turn and if entry.clue is :reading(_, air, _) { air == @winds[entry.turn] }
   }
+  // No square is dug twice, so no pack is counted twice.
+  claim dug_up(@log).all_distinct(square => square)
+  // Night only falls after the last turn.
+  claim if @is_dark { @turn + 1 == @winds.size }
   // Each helper map knows all of the clues up to its own, and nothing else.
   claim every index, entry in @log {
     entry.map.is_exact(@terrain, clues_in(@log[..index + 1]), @packs.size)
@@ -49,13 +53,18 @@ pub type Search {
     @packs == old @packs and @terrain == old @terrain and @winds == old @winds
   }
   // So the wind only shifts between turns.
-  claim every method except [end_turn] { @turn == old @turn }
+  claim every method except [end_turn] { @turn == old @turn and @is_dark == old @is_dark }
   // Only the four orders move the team or change its effort, and each says how.
   claim every method except [step, sniff, check, end_turn] { @team == old @team }
   // Only a sniff, a probe or a dig gives a clue.
   claim every method except [sniff, check, record] { @log == old @log }
 
 pub spec fn clues_in(log: [Entry]) -> [Clue] { log.map(entry => entry.clue) }
+
+// The squares where a shovel has turned up a pack.
+spec fn dug_up(log: [Entry]) -> [Square] {
+  log.filter(entry => entry.clue is :check(_, :shovel, true)).map(entry => entry.clue.square())
+}
 
 // Whether `after` has the same log as `before`, but for one new entry.
 spec fn logs_one(before: Search, after: Search, role: Role, fresh: Clue) -> Bool {
@@ -77,7 +86,8 @@ pub fn Search.new(
   }
 
   require not winds.is_empty()
-  claim result.log.is_empty() and result.turn == 0 and result.team == Team.new(start)
+  claim result.log.is_empty() and result.turn == 0 and not result.is_dark
+  claim result.packs == old packs and result.team == Team.new(start)
 
   Search { packs, winds, terrain, team: Team.new(start) }
 }
@@ -127,16 +137,34 @@ pub fn Search.map(self) -> HelperMap {
 
 // The packs that have been dug up.
 pub fn Search.found(self) -> List<Square> {
+  claim result == dug_up(@log)
+  claim every square in result { @packs.has(square) }
+
   @log.filter_map(entry => if entry.clue is :check(square, :shovel, true) { square } else { none })
 }
 
 // Returns none while the search goes on.
 pub fn Search.outcome(self) -> Outcome? {
+  // The day is won when every pack has been dug up, and otherwise goes on until night falls.
+  spec is_won = every pack in @packs { dug_up(@log).has(pack) }
+  claim result
+    == if is_won {
+      some(Outcome.all_found)
+    } else if @is_dark {
+      some(Outcome.out_of_time)
+    } else {
+      none
+    }
+
+  proof same_size_iff_same_squares(@found(), @packs)
   if @found().size == @packs.size { :all_found } else if @is_dark { :out_of_time } else { none }
 }
 
 // Where the packs are, which is only told once the day is over.
 pub fn Search.revealed_packs(self) -> List<Square>? {
+  claim (result is none) == (@outcome() is none)
+  claim if result is some(packs) { packs == @packs }
+
   if @outcome() is none { none } else { @packs }
 }
 
@@ -241,10 +269,24 @@ fn makes_pointless(known: Clue, square: Square, tool: Tool) -> Bool {
 fn Search.record(edit self, role: Role, fresh: Clue) {
   proved require clue.fits(fresh, @terrain, @packs)
   proved require if fresh is :reading(_, air, _) { air == @winds[@turn] }
+  proved require if fresh is :check(square, :shovel, true) { not dug_up(@log).has(square) }
   claim logs_one(old self, self, role, fresh)
 
   var clues = @log.map(entry => entry.clue)
   clues.push(fresh)
   map = helper.survey(@terrain, clues, @packs.size)
   @log.push(Entry { turn: @turn, role, clue: fresh, map })
+}
+
+proof fn same_size_iff_same_squares(found: [Square], packs: [Square]) {
+  require found.all_distinct(square => square), packs.all_distinct(pack => pack)
+  require every square in found { packs.has(square) }
+  claim (found.size == packs.size) == every pack in packs { found.has(pack) }
+
+  pigeonhole(found, square => square, packs)
+  if packs.find_where(pack => not found.has(pack)) is some(at) {
+    pigeonhole(found, square => square, packs.without(at))
+  } else {
+    pigeonhole(packs, pack => pack, found)
+  }
 }
