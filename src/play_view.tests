@@ -1,0 +1,115 @@
+// Plays whole days by the keys, and after each key compares the screen with the referee's account.
+import extra/tui { Frame }
+import ./app { App }
+import ./course { Course }
+import ./referee { Referee }
+import ./screen { Game, Look }
+
+test "after every key of a day, the screen shows what the rules say" {
+  set_time_limit(120s)
+  (course, field) = (each(Course.all), each(referee.sample_fields))
+  var model = Referee(course, field), game = Game(App { course, field })
+  expect_screen(game.press("\r"), model)
+  for key in model.keys_for_day(field) {
+    before = copy model
+    model.press(key)
+    frame = game.press("{key}")
+    expect frame.text().contains("step through the clues") == model.is_over()
+    if model.is_over() { break }
+    expect_screen(frame, model)
+    if model.notes.size > before.notes.size { expect_news(frame, before, model) }
+  }
+}
+
+fn expect_screen(frame: Frame, model: Referee) {
+  for square, look in screen.looks(frame) { expect_square(look, model, Square(square)) }
+
+  lines = frame.text().lines()
+  expect lines[1].trim_end()
+    .ends_with("Turn {model.turn + 1}/12   Found {model.found_count()}/{model.packs.size}")
+  expect screen.side_lines(frame).filter(line => line != "") == side_of(model)
+  expect lines[19].starts_with("{model.selected.title} is on {grid.name(model.here())}, ")
+  expect lines[19].trim_end().ends_with(odds_underfoot(model))
+}
+
+fn expect_square(look: Look, model: Referee, square: Square) {
+  letters = Role.all.filter(role => model.squares[Int(role)] == square).map(role => role.letter)
+  if letters.is_empty() {
+    is_yellow = model.selected == :dog and model.smell_of(square) > 0
+    expected = screen.bare_look(
+      model.terrain,
+      square,
+      sign_on(model, square),
+      model.snow_at(square),
+      is_yellow,
+    )
+    expect (grid.name(square), look) == (grid.name(square), expected)
+  } else if letters.size == 1 and square == model.here() {
+    expect look.text == "[{letters[0]}]"
+  } else {
+    expect look.text.trim() == letters.join("")
+  }
+}
+
+fn sign_on(model: Referee, square: Square) -> Text {
+  if model.layer == 3 { return "{model.terrain.heights[square]}" }
+  if model.layer == 1 {
+    return if model.smell_of(square) == 0 { " " } else { "{model.smell_of(square)}" }
+  }
+
+  taken_here = model.notes.filter(note => note.clue.square() == square).map(note => note.clue)
+  if model.is_dug_up(square) { return "★" }
+  if taken_here.any(known => known is :check(_, _, has_pack) and has_pack) { return "!" }
+  if taken_here.any(known => known is :check(_, _, _)) { return "x" }
+  if model.layer == 0 { return screen.verdict_sign(model.map.verdict(square)) }
+  if taken_here.last() is some(:reading(_, _, points)) { "{points}" } else { " " }
+}
+
+fn side_of(model: Referee) -> List<Text> {
+  var lines: List<Text> = [
+    "Wind {model.winds[model.turn].describe()}",
+    "Next {model.winds.get(model.turn + 1)?.describe() else "nightfall"}",
+  ]
+  for index, role in Role.all {
+    name = if role == model.selected { "[{role.title}]" } else { "{role.title} " }
+    left = model.efforts[index]
+    lines.push("{name} {"●".repeat(left)}{"○".repeat([10, 6, 6][index] - left)} {left}")
+  }
+
+  in_play = grid.all_squares.count(square => is_open(model, square) and not model.is_dug_up(square))
+  lines.push("{in_play.with_noun("square", "squares")} in play")
+  for note in reverse model.notes.last_items(4) {
+    lines.push("{report.brief(note.clue)}  turn {note.turn + 1}")
+  }
+
+  lines
+}
+
+fn is_open(model: Referee, square: Square) -> Bool { model.map.census.by_square[square] > 0 }
+
+fn odds_underfoot(model: Referee) -> Text {
+  if model.is_dug_up(model.here()) { return "has been dug up." }
+  match model.map.verdict(model.here()) {
+    :cleared => "No pack can be here."
+    :open(0) => " is under 1%."
+    :open(percent) => " is {percent}%."
+    :certain => "for a handler to dig up."
+  }
+}
+
+// The message about a new clue.
+fn expect_news(frame: Frame, before: Referee, model: Referee) {
+  message = frame.text().lines()[20..22].map(line => line.trim()).join(" ")
+  expect message.contains(" at {grid.name(model.here())}")
+
+  cleared = grid.all_squares.count(square => is_open(before, square) and not is_open(model, square))
+  expect message.contains("That clears") == (cleared > 0)
+  expect cleared == 0 or message.contains("That clears {cleared} square")
+
+  if model.clues().last() is some(:reading(_, _, points)) {
+    expect message.contains(": scent {points}.")
+    known = model.packs.filter(pack => model.is_dug_up(pack)).sum(pack => model.smell_of(pack))
+    expect message.contains("accounts for") == (known > 0)
+    expect known == 0 or message.contains("accounts for {known}.")
+  }
+}
