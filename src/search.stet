@@ -168,6 +168,32 @@ pub fn Search.revealed_packs(self) -> List<Square>? {
   if @outcome() is none { none } else { @packs }
 }
 
+// While the day goes on, what the other modules can ask of a search depends on the clues, and not
+// on where the packs are or on any wind after the forecast. A new way to ask belongs in this list.
+pub proof fn gives_nothing_away(a: Search, b: Search) {
+  require a.terrain == b.terrain, a.packs.size == b.packs.size, a.winds.size == b.winds.size
+  require a.turn == b.turn, a.is_dark == b.is_dark
+  require every turn in 0..min(a.turn + 2, a.winds.size) { a.winds[turn] == b.winds[turn] }
+  require clues_in(a.log) == clues_in(b.log)
+  require a.outcome() is none
+
+  claim b.outcome() is none and a.revealed_packs() is none and b.revealed_packs() is none
+  claim a.pack_count() == b.pack_count() and a.turn_count() == b.turn_count()
+  claim a.wind() == b.wind() and a.forecast() == b.forecast()
+  claim a.found() == b.found()
+  claim if a.map() returns one and b.map() returns other { one == other }
+  claim every count in 0..=a.log.size {
+    if a.map_after(count) returns one and b.map_after(count) returns other { one == other }
+  }
+
+  claim every index in 0..a.log.size { a.log[index].map == b.log[index].map }
+
+  prove a.log.size == b.log.size and every i in 0..a.log.size { a.log[i].clue == b.log[i].clue }
+  prove every count in 0..=a.log.size { clues_in(a.log[..count]) == clues_in(b.log[..count]) }
+
+  same_digs(a.log, b.log)
+}
+
 pub fn Search.step(edit self, role: Role, heading: Heading) {
   claim succeeds == ((old self).outcome() is none and (old @team).can_step(role, heading, @terrain))
   claim if fails { identical(self, old self) }
@@ -289,4 +315,11 @@ proof fn same_size_iff_same_squares(found: [Square], packs: [Square]) {
   } else {
     pigeonhole(packs, pack => pack, found)
   }
+}
+
+proof fn same_digs(a: [Entry], b: [Entry]) {
+  require a.size == b.size, every i in 0..a.size { a[i].clue == b[i].clue }
+  claim dug_up(a) == dug_up(b)
+
+  if a.size > 0 { same_digs(a[..a.size - 1], b[..b.size - 1]) }
 }

@@ -1,0 +1,84 @@
+// The screen gives nothing away. Each test day is played again with other packs that fit the same
+// clues, and other winds beyond the forecast, and every frame has to be just the same.
+import random { Rng }
+import extra/tui { Run }
+import ./app { App }
+import ./clue { Clue }
+import ./course { Course }
+import ./grid { Square }
+import ./play { Play }
+import ./referee { Referee }
+import ./scent
+import ./screen { Game }
+import ./search { Search }
+import ./wind { Wind }
+
+test "two days with the same clues look the same, all day long" {
+  set_time_limit(120s)
+  (course, field) = (each(Course.all), each(referee.sample_fields))
+  start = Referee(course, field)
+  keys = start.keys_for_day(field)
+  real = frames(App { course, field, play: Play { day: course.lay_out(field) } }, keys)
+  var model = copy start, rng = random.new(field), twin_count = 0, twins_after_a_find = 0
+  for pressed, key in keys {
+    // There's a new twin for each turn, since the old one seldom fits the new clues.
+    if key == 'e' or pressed == keys.size - 1 {
+      packs = other_packs(model, edit rng)
+      day = Search.new(start.terrain, packs, other_winds(model), start.squares[0])
+      twin = frames(App { course, field, play: Play { day } }, keys[..pressed])
+      for at, frame in twin { expect (at, frame) == (at, real[at]) }
+      if packs.sorted() != model.packs.sorted() {
+        twin_count += 1
+        if model.found_count() > 0 { twins_after_a_find += 1 }
+      }
+    }
+
+    model.press(key)
+  }
+
+  // The test shows nothing once the clues have pinned every pack down.
+  expect twin_count >= 3 and (course != :exam or twins_after_a_find >= 3)
+}
+
+// The first frame, and the one after each key.
+fn frames(take state: App, keys: [Char]) -> List<List<List<Run>>> {
+  var game = Game(state), seen = List<List<List<Run>>>()
+  seen.push(game.press("").runs())
+  for key in keys { seen.push(game.press("{key}").runs()) }
+  seen
+}
+
+// Moves the packs two at a time, so that even how a reading is shared out between them can change.
+fn other_packs(model: Referee, edit rng: Rng) -> List<Square> {
+  clues = model.clues()
+  open = grid.all_squares.filter(square => model.map.verdict(square) != :cleared)
+  var packs = copy model.packs
+  for first in 0..packs.size {
+    for _ in 0..300 {
+      var moved = copy packs
+      for index in [first, rng.below(packs.size)] { moved[index] = open[rng.below(open.size)] }
+      if Set.of(moved).size == moved.size and clues.all(known => gives(model, moved, known)) {
+        packs = moved
+      }
+    }
+  }
+
+  rng.shuffle(edit packs)
+  packs
+}
+
+fn gives(model: Referee, packs: [Square], known: Clue) -> Bool {
+  match known {
+    :reading(nose, air, points) => scent.reading(model.terrain, air, packs, nose) == points
+    :check(square, _, has_pack) => packs.has(square) == has_pack
+  }
+}
+
+// Turns round each wind that hasn't been forecast yet.
+fn other_winds(model: Referee) -> List<Wind> {
+  List.filled_by(model.winds.size, turn => {
+    air = model.winds[turn]
+    opposite = wind.Bearing.all[(Int(air.toward) + 4) % 8]
+    if turn <= model.turn + 1 { air } else { Wind { toward: opposite, force: :light } }
+  })
+}
