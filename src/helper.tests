@@ -1,4 +1,6 @@
 import random
+import ./course { Course }
+import ./referee { Referee }
 import ./wind { Wind }
 
 const level = Ground { heights: [3; square_count], snow: [:firm; square_count] }
@@ -71,4 +73,65 @@ test "the map agrees with trying every pair of squares" {
   }
 
   expect survey(terrain, clues, 2).census == expected
+}
+
+// What some packs add up to: first their number, and then their share of each clue.
+type Sums = List<Int>
+
+fn sums_for(square: Square, terrain: Ground, clues: [Clue]) -> Sums {
+  [1] + clues.map(known => match known {
+    :reading(nose, air, _) => scent.strength(terrain, air, square, nose)
+    :check(checked, _, _) => Int(checked == square)
+  })
+}
+
+// For each n, in how many ways packs on the first n of these squares reach each set of sums,
+// without going over `goal`.
+fn tallies(squares: [Sums], goal: Sums) -> List<Map<Sums, Int>> {
+  var steps: List<Map<Sums, Int>> = [Map.of_pairs([(List.filled(goal.size, 0), 1)])]
+  for done, share in squares {
+    var next = copy steps[done]
+    for sums, ways in steps[done] {
+      if every i in 0..goal.size { sums[i] + share[i] <= goal[i] } {
+        next.get_or_insert(List.filled_by(goal.size, i => sums[i] + share[i]), 0) += ways
+      }
+    }
+
+    steps.push(next)
+  }
+
+  steps
+}
+
+// Counts in another way than the helper does, which is quick enough for five packs. A square's
+// count comes from pairing the tally of the squares before it with that of the squares after it.
+fn census_by_tallies(terrain: Ground, clues: [Clue], pack_count: Int) -> Census {
+  goal: Sums = [pack_count] + clues.map(known => match known {
+    :reading(_, _, points) => points
+    :check(_, _, has_pack) => Int(has_pack)
+  })
+
+  shares = grid.all_squares.map(square => sums_for(square, terrain, clues))
+  (before, after) = (tallies(shares, goal), tallies(shares.reversed(), goal))
+  var by_square: PerSquare = [0; square_count]
+  for square, share in shares {
+    for sums, ways in before[square] {
+      rest = List.filled_by(goal.size, i => goal[i] - sums[i] - share[i])
+      by_square[square] += ways * (after[square_count - 1 - square].get(rest) else 0)
+    }
+  }
+
+  Census { placements: before[square_count].get(goal) else 0, by_square }
+}
+
+test "on every course, the counts agree with a tally, from the first clue to the last" {
+  set_time_limit(120s)
+  (course, field) = (each(Course.all), each(referee.sample_fields))
+  var model = Referee(course, field)
+  for key in model.keys_for_day(field) { model.press(key) }
+  clues = model.clues()
+  for count in clues.size % 5..=clues.size by 5 {
+    expect survey(model.terrain, clues[..count], course.pack_count).census
+      == census_by_tallies(model.terrain, clues[..count], course.pack_count)
+  }
 }
