@@ -49,6 +49,30 @@ pub fn strength(terrain: Ground, air: Wind, pack: Square, nose: Square) -> Size 
   amount / 10
 }
 
+// Of all the ground, only the heights of the two squares matter, and never the snow. Scent sinks:
+// it's no weaker if the nose is lower or the pack is higher.
+pub proof fn sinks(terrain: Ground, steeper: Ground, air: Wind, pack: Square, nose: Square) {
+  require steeper.heights[nose] <= terrain.heights[nose]
+  require steeper.heights[pack] >= terrain.heights[pack]
+  claim strength(steeper, air, pack, nose) >= strength(terrain, air, pack, nose)
+}
+
+// If the nose's square were sunk to a hollow, it would get at least twice as much.
+pub proof fn pools(terrain: Ground, sunk: Ground, air: Wind, pack: Square, nose: Square) {
+  require terrain.heights[nose] > 0, sunk.heights[nose] == 0
+  require pack == nose or sunk.heights[pack] == terrain.heights[pack]
+  claim strength(sunk, air, pack, nose) >= 2 * strength(terrain, air, pack, nose)
+}
+
+// Outside a hollow, the dog smells nothing from two or more steps upwind of a pack.
+pub proof fn never_drifts_upwind(terrain: Ground, air: Wind, pack: Square, nose: Square) {
+  require not terrain.is_hollow(nose)
+
+  spec steps_downwind = (grid.column(nose) - grid.column(pack)) * air.toward.east_by
+    + (grid.row(nose) - grid.row(pack)) * air.toward.south_by
+  claim if steps_downwind <= -2 { strength(terrain, air, pack, nose) == 0 }
+}
+
 // What the wind would bring over level ground.
 fn drift(air: Wind, pack: Square, nose: Square) -> Size {
   (east, south) = (grid.column(nose) - grid.column(pack), grid.row(nose) - grid.row(pack))

@@ -5,20 +5,19 @@ const to_east = Wind { toward: :east, force: :steady }
 
 fn square(x: Int, y: Int) -> Square { grid.at(x, y) else panic("it's off the field") }
 
-// Draws the plume of a pack at C4, over level ground.
-fn picture(air: Wind) -> Text {
-  List
-    .filled_by(
-      7,
-      y => List
-        .filled_by(13, x => {
-          points = strength(level, air, square(2, 3), square(x, y))
-          if points == 0 { "." } else { "{points}" }
-        })
-        .join(""),
-    )
-    .join("\n")
+// Draws the north-west of the field, with letters for 10 points and more.
+fn picture_of(points_at: fn(Square) -> Int) -> Text {
+  var rows = List<Text>()
+  for y in 0..7 {
+    points = List.filled_by(13, x => points_at(square(x, y)))
+    rows.push(points.map(amount => if amount == 0 { "." } else { amount.to_radix(36, 1) }).join(""))
+  }
+
+  rows.join("\n")
 }
+
+// Draws the plume of a pack at C4, over level ground.
+fn picture(air: Wind) -> Text { picture_of(nose => strength(level, air, square(2, 3), nose)) }
 
 fn with_height(place: Square, height: ground.Height) -> Ground {
   var terrain = level
@@ -34,6 +33,18 @@ test "a light wind makes a short, wide plume" {
     .165432......
     ..24321......
     ....11.......
+    .............
+    """
+}
+
+test "a steady wind's plume lies between the other two" {
+  expect picture(to_east) == """
+    .............
+    ......11.....
+    ..2333211....
+    .16544321....
+    ..2333211....
+    ......11.....
     .............
     """
 }
@@ -67,6 +78,46 @@ test "scent drifts downwind, whichever way that is" {
   (east, south) = (2 * air.toward.east_by, 2 * air.toward.south_by)
   expect strength(level, air, square(8, 6), square(8 + east, 6 + south)) >= 3
   expect strength(level, air, square(8, 6), square(8 - east, 6 - south)) == 0
+}
+
+test "a plume turns with the wind, and is the same on both sides" {
+  (toward, force) = (each(Bearing.all), each(Force.all))
+  (air, turned) =
+    (Wind { toward, force }, Wind { toward: Bearing.all[(Int(toward) + 2) % 8], force })
+  mirrored = Wind { toward: Bearing.all[(8 - Int(toward)) % 8], force }
+  for y in 0..12 {
+    for x in 0..12 {
+      for (from_x, from_y) in [(0, 0), (5, 6), (11, 3)] {
+        points = strength(level, air, square(from_x, from_y), square(x, y))
+        expect strength(level, turned, square(11 - from_y, from_x), square(11 - y, x)) == points
+        expect strength(level, mirrored, square(15 - from_x, from_y), square(15 - x, y)) == points
+      }
+    }
+  }
+}
+
+test "each level down adds half a point, and each level up takes a whole one" {
+  // A steady wind carries 40 tenths of a point this far. In the hollow that doubles, and 14 more
+  // gather.
+  (pack, nose) = (square(2, 3), square(5, 3))
+  heights: List<ground.Height> = [0, 1, 2, 3, 4, 5]
+  expect heights.map(height => strength(with_height(nose, height), to_east, pack, nose))
+    == [12, 5, 4, 4, 3, 2]
+  expect heights.map(height => strength(with_height(pack, height), to_east, pack, nose))
+    == [1, 2, 3, 4, 4, 5]
+}
+
+test "a hollow gathers from all around, and less from farther away" {
+  nose = square(6, 3)
+  expect picture_of(pack => strength(with_height(nose, 0), to_east, pack, nose)) == """
+    .....111.....
+    355552221....
+    568bdcc321...
+    679cfhh921...
+    568bdcc321...
+    355552221....
+    .....111.....
+    """
 }
 
 test "scent sinks more easily than it climbs" {
