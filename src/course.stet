@@ -22,11 +22,19 @@ const trailhead: Square = grid.square_count - grid.columns / 2
 // The packs are as likely to be on any squares as on any others, so the helper map's share of
 // placements is also the chance of a pack.
 pub fn Course.lay_out(self, field: FieldNumber) -> Search {
+  claim result.pack_count() == @pack_count and result.turn_count() == 12
+  claim result.has_shifting_winds()
+
   // Each course has its own stream, so that playing one gives away nothing of another.
   var rng = random.stream(field, Int(self))
   terrain = ground.generate(edit rng)
   packs = rng.sample(grid.all_squares, @pack_count)
   var winds: List<Wind> = [wind.generate(edit rng)]
-  for turn in 1..turn_count { winds.push(winds[turn - 1].shifted(edit rng)) }
+  for turn in 1..turn_count {
+    invariant winds.size == turn and every i in 1..turn { winds[i].can_follow(winds[i - 1]) }
+
+    winds.push(winds[turn - 1].shifted(edit rng))
+  }
+
   Search.new(terrain, packs, winds, trailhead)
 }

@@ -1,4 +1,5 @@
 import ./clue { Tool }
+import ./referee { Referee }
 import ./team { Role }
 import ./trainee
 
@@ -8,6 +9,26 @@ test "a field's number always gives the same day, and the next number another" (
 ) {
   expect course.lay_out(field) == course.lay_out(field)
   expect course.lay_out(field).terrain != course.lay_out(u32(field) + 1).terrain
+}
+
+test "a field that was passed on is still the same day" {
+  day = Referee(:exam, 7)
+  expect day.packs.map(pack => grid.name(pack)).join(" ") == "M6 M10 N12 B11 C5"
+  expect day.winds.map(air => "{air.toward.arrow}{Int(air.force)}").join(" ")
+    == "↓1 ←2 ↙2 ↖2 ↙2 ↖2 ↑2 ↗2 ↖2 ←2 ↙1 ↓1"
+  expect day.terrain.heights[80..96].map(height => "{height}").join("") == "5554322233321012"
+  expect day.terrain.snow[80..96].map(snow => "{snow.effort}").join("") == "1111121111222111"
+}
+
+// Otherwise the helper's share of the placements wouldn't be the chance of a pack.
+test "every square gets about its share of the packs" {
+  var counts = [0; grid.square_count]
+  for field in 0..1920 {
+    for pack in Referee(:exam, u32(field)).packs { counts[pack] += 1 }
+  }
+
+  // Each should have about 50, give or take 7.
+  expect counts.all(count => 25 <= count <= 75)
 }
 
 test "a simple player can finish most days of each course" {

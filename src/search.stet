@@ -59,6 +59,10 @@ pub type Search {
   // Only a sniff, a probe or a dig gives a clue.
   claim every method except [sniff, check, record] { @log == old @log }
 
+pub spec fn Search.has_shifting_winds(self) -> Bool {
+  every turn in 1..@winds.size { @winds[turn].can_follow(@winds[turn - 1]) }
+}
+
 pub spec fn clues_in(log: [Entry]) -> [Clue] { log.map(entry => entry.clue) }
 
 // The squares where a shovel has turned up a pack.
@@ -87,7 +91,8 @@ pub fn Search.new(
 
   require not winds.is_empty()
   claim result.log.is_empty() and result.turn == 0 and not result.is_dark
-  claim result.packs == old packs and result.team == Team.new(start)
+  claim result.packs == old packs and result.winds == old winds and result.terrain == terrain
+  claim result.team == Team.new(start)
 
   Search { packs, winds, terrain, team: Team.new(start) }
 }

@@ -23,9 +23,16 @@ pub fn generate(edit rng: Rng) -> Wind {
   Wind { toward: Bearing.all[rng.below(Bearing.all.size)], force: :steady }
 }
 
-// The next turn's wind. It always swings, by up to a quarter turn, and its force changes by one
-// step at most.
+// The wind always swings, by up to a quarter turn, and its force changes by one step at most.
+pub spec fn Wind.can_follow(self, before: Wind) -> Bool {
+  (Int(@toward) - Int(before.toward)).floor_mod(8) is 1 | 2 | 6 | 7
+    and -1 <= Int(@force) - Int(before.force) <= 1
+}
+
+// The next turn's wind.
 pub fn Wind.shifted(self, edit rng: Rng) -> Wind {
+  claim result.can_follow(self)
+
   swings = [-2, -1, -1, 1, 1, 2]
   swing = swings[rng.below(swings.size)]
   force = (Int(@force) + rng.between(-1, 1)).clamp(0, Force.all.size - 1)
