@@ -1,0 +1,108 @@
+// Plays whole days by the keys, and compares each page of the debrief with the referee's account.
+import extra/tui { Frame }
+import ./app { App }
+import ./course { Course }
+import ./helper { HelperMap }
+import ./referee { Note, Referee }
+import ./scent
+import ./screen { Game }
+
+test "each page of the debrief shows what its clue really did" {
+  set_time_limit(120s)
+  (course, field) = (each(Course.all), each(referee.sample_fields))
+  var model = Referee(course, field), game = Game(App { course, field })
+  var maps: List<HelperMap> = [model.map]
+  _ = game.press("\r")
+  for key in model.keys_for_day(field) {
+    model.press(key)
+    _ = game.press("{key}")
+  }
+
+  for note in model.notes { maps.push(note.map) }
+  expect game.press("").text().lines()[1].trim() == headline_of(model)
+  for index, note in model.notes {
+    frame = game.press(if index == 0 { "" } else { "l" })
+    expect_field(frame, model, note, maps[index])
+    expect_words(frame, model, note, maps[index])
+    praise = if index == sharpest_of(maps) { ", the sharpest of the day ◆" } else { "" }
+    expect frame.text().lines()[18].trim() == "Clue {index + 1} of {model.notes.size}{praise}"
+  }
+}
+
+fn headline_of(model: Referee) -> Text {
+  missed = model.packs.filter(pack => not model.is_dug_up(pack))
+  if missed.is_empty() {
+    "All {model.packs.size} packs found, in {model.turn + 1} of 12 turns. Good dog!"
+  } else {
+    "Night falls, with {model.found_count()} of {model.packs.size} found. Still buried: {names(missed)}."
+  }
+}
+
+fn names(squares: [Square]) -> Text { squares.map(square => grid.name(square)).join(", ") }
+
+// The first of the clues that left the smallest share of the placements.
+fn sharpest_of(maps: [HelperMap]) -> Int {
+  left = maps.map(map => i128(map.census.placements))
+  var best = 0
+  for index in 1..maps.size - 1 {
+    if left[index + 1] * left[best] < left[best + 1] * left[index] { best = index }
+  }
+
+  best
+}
+
+fn is_newly_cleared(square: Square, note: Note, before: HelperMap) -> Bool {
+  before.census.by_square[square] > 0 and note.map.census.by_square[square] == 0
+}
+
+fn expect_field(frame: Frame, model: Referee, note: Note, before: HelperMap) {
+  looks = screen.looks(frame)
+  for square in grid.all_squares {
+    (is_new, has_pack) = (is_newly_cleared(square, note, before), model.packs.has(square))
+    star = if model.is_dug_up(square) { "★" } else { "☆" }
+    if square == note.clue.square() {
+      expect looks[square].text == "[{if has_pack { star } else { note.role.letter }}]"
+      continue
+    }
+
+    sign: Text = if has_pack {
+      star
+    } else if is_new {
+      "-"
+    } else {
+      screen.verdict_sign(note.map.verdict(square))
+    }
+
+    expected = screen.bare_look(model.terrain, square, sign, model.terrain.snow[square], is_new)
+    expect (grid.name(square), looks[square]) == (grid.name(square), expected)
+  }
+}
+
+fn expect_words(frame: Frame, model: Referee, note: Note, before: HelperMap) {
+  squares_left = note.map.census.by_square.count(ways => ways > 0)
+  row = "{note.turn + 1}  {report.brief(note.clue)} {"{squares_left}".pad_start(3)}"
+  expect screen.side_lines(frame).any(line => line.starts_with(row))
+
+  words = frame.text().lines()[19..23].map(line => line.trim()).join(" ").trim()
+  expect words.ends_with(effect_of(note, before))
+  if note.clue is :reading(nose, air, points) {
+    shares = model.packs
+      .map(pack => (scent.strength(model.terrain, air, pack, nose), grid.name(pack)))
+      .filter(((share, _)) => share > 0)
+      .map(((share, name)) => "{share} from {name}")
+    sources = if points == 0 { "No plume reached her." } else { "That was {shares.join(" + ")}." }
+    expect words.contains("scent {points}. Wind {air.describe()}. {sources}")
+  }
+}
+
+fn effect_of(note: Note, before: HelperMap) -> Text {
+  (was, now) = (before.census, note.map.census)
+  if was == now { return "The helper map already knew that." }
+  cleared = grid.all_squares.count(square => is_newly_cleared(square, note, before))
+  pinned = grid.all_squares.filter(
+    square => was.by_square[square] < was.placements and now.by_square[square] == now.placements
+  )
+  "packs: {was.placements.with_commas()} → {now.placements.with_commas()}."
+    + (if cleared == 0 { "" } else { " It cleared {cleared.with_noun("square", "squares")}." })
+    + (if pinned.is_empty() { "" } else { " It pinned down {names(pinned)}." })
+}
