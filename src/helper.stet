@@ -45,10 +45,6 @@ pub fn survey(terrain: Ground, clues: [Clue], pack_count: Size) -> HelperMap {
   proof placements.only_placements_are_listed(pack_count)
   prove every packs in all_placements(pack_count) {
     satisfies(packs, equations) == clue.all_fit(clues, terrain, packs)
-  } by {
-    prove every i in 0..clues.size {
-      clue.fits(clues[i], terrain, packs) == (weigh(equations[i], packs) == equations[i].total)
-    }
   }
 
   HelperMap { census: placements.count(equations, pack_count) }

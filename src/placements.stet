@@ -46,7 +46,6 @@ pub proof fn only_placements_are_listed(pack_count: Int) {
     is_placement(packs, pack_count) and packs.size <= square_count
   }
 
-  grid.squares_are_distinct()
   choices_are_placements(grid.all_squares, pack_count)
 }
 
@@ -61,8 +60,8 @@ pub proof fn every_placement_is_listed(packs: [Square]) {
   claim is_permutation(as_listed(packs), packs)
   claim all_placements(packs.size).has(as_listed(packs))
 
-  grid.squares_are_distinct()
   prove every pack in packs { grid.all_squares[pack] == pack }
+
   picks_each_once(grid.all_squares, packs)
   picked_is_a_choice(grid.all_squares, packs)
 }
@@ -236,7 +235,6 @@ fn choose(n: Size, k: Size) -> Size {
   require k <= n
   claim result == binomial(n, k)
 
-  proof binomial_of_none(n)
   prove if k > 0 { binomial(n, k) * k == binomial(n - 1, k - 1) * n } by { binomial_step(n, k) }
   if k == 0 { 1 } else { choose(n - 1, k - 1) * n / k }
 }

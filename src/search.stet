@@ -132,9 +132,6 @@ pub fn Search.map(self) -> HelperMap {
   // Nobody is sent to dig where there's no pack.
   claim every square: Square {
     if result.verdict(square) is :certain { @packs.has(square) }
-  } by {
-    helper.verdicts_are_right(result, @terrain, clues_in(@log), @packs.size, square)
-    prove clue.all_fit(clues_in(@log), @terrain, @packs)
   }
 
   @map_after(@log.size)
@@ -193,7 +190,6 @@ pub proof fn gives_nothing_away(a: Search, b: Search) {
 
   claim every index in 0..a.log.size { a.log[index].map == b.log[index].map }
 
-  prove a.log.size == b.log.size and every i in 0..a.log.size { a.log[i].clue == b.log[i].clue }
   prove every count in 0..=a.log.size { clues_in(a.log[..count]) == clues_in(b.log[..count]) }
 
   same_digs(a.log, b.log)
@@ -315,11 +311,7 @@ proof fn same_size_iff_same_squares(found: [Square], packs: [Square]) {
   claim (found.size == packs.size) == every pack in packs { found.has(pack) }
 
   pigeonhole(found, square => square, packs)
-  if packs.find_where(pack => not found.has(pack)) is some(at) {
-    pigeonhole(found, square => square, packs.without(at))
-  } else {
-    pigeonhole(packs, pack => pack, found)
-  }
+  if packs.all(pack => found.has(pack)) { pigeonhole(packs, pack => pack, found) }
 }
 
 proof fn same_digs(a: [Entry], b: [Entry]) {

@@ -97,7 +97,6 @@ proof fn split_on(
   if last == payer {
     prove others == rest
   } else {
-    prove others == rest.filter(square => square != payer) + [last]
     prove after_paying(equations, after_paying(equations, owed, last), payer)
       == after_paying(equations, after_paying(equations, owed, payer), last)
     split_on(payer, rest, need, equations, owed, wanted)
@@ -194,14 +193,11 @@ proof fn only_within(
 
   if squares.last() is some(last) {
     rest = squares[..squares.size - 1]
-    kept = rest.filter(square => stays_within(equations, limits, square))
     left = after_paying(equations, owed, last)
     only_within(limits, rest, need, equations, owed, wanted)
     if stays_within(equations, limits, last) {
-      prove squares.filter(square => stays_within(equations, limits, square)) == kept + [last]
       only_within(limits, rest, need - 1, equations, left, still(wanted, last))
     } else {
-      prove squares.filter(square => stays_within(equations, limits, square)) == kept
       hopeless(rest, need - 1, equations, left, still(wanted, last))
     }
   }
@@ -273,7 +269,6 @@ proof fn choices_are_placements(squares: [Square], need: Int) {
     rest = squares[..squares.size - 1]
     choices_are_placements(rest, need)
     choices_are_placements(rest, need - 1)
-    prove every packs in choices(rest, need - 1) { is_placement(packs + [last], need) }
   }
 }
 
@@ -285,8 +280,6 @@ proof fn picked_is_a_choice(squares: [Square], packs: [Square]) {
   if squares.last() is some(last) {
     rest = squares[..squares.size - 1]
     picked_is_a_choice(rest, packs)
-    prove picked
-      == rest.filter(square => packs.has(square)) + if packs.has(last) { [last] } else { [] }
   }
 }
 
@@ -298,13 +291,4 @@ proof fn picks_each_once(squares: [Square], packs: [Square]) {
   claim is_permutation(picked, packs)
 
   prove picked.all_distinct(square => square)
-  prove every square: Square { picked.count_of(square) == packs.count_of(square) } by {
-    counted_once(picked, square)
-    counted_once(packs, square)
-  }
-}
-
-proof fn counted_once(squares: [Square], square: Square) {
-  require squares.all_distinct(other => other)
-  claim squares.count_of(square) == Int(squares.has(square))
 }
