@@ -1,5 +1,6 @@
 import ./clue { Tool }
 import ./referee { Referee }
+import ./scent
 import ./team { Role }
 import ./trainee
 
@@ -18,6 +19,12 @@ test "a field that was passed on is still the same day" {
     == "↓1 ←2 ↙2 ↖2 ↙2 ↖2 ↑2 ↗2 ↖2 ←2 ↙1 ↓1"
   expect day.terrain.heights[80..96].map(height => "{height}").join("") == "5554322233321012"
   expect day.terrain.snow[80..96].map(snow => "{snow.effort}").join("") == "1111121111222111"
+
+  // Nearly any change to how scent travels changes this total.
+  readings = day.winds.flat_map(
+    air => grid.all_squares.map(nose => scent.reading(day.terrain, air, grid.all_squares, nose))
+  )
+  expect readings.sum() == 115_715
 }
 
 // Otherwise the helper's share of the placements wouldn't be the chance of a pack.
