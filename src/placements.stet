@@ -66,6 +66,17 @@ pub proof fn every_placement_is_listed(packs: [Square]) {
   picked_is_a_choice(grid.all_squares, packs)
 }
 
+// No placement is listed twice, in any order, so each counts once toward a chance.
+pub proof fn no_placement_is_repeated(packs: [Square], pack_count: Int) {
+  claim all_placements(pack_count).count(listed => agree_on(grid.all_squares, listed, packs)) <= 1
+
+  chosen_once(grid.all_squares, pack_count, packs)
+}
+
+spec fn agree_on(squares: [Square], a: [Square], b: [Square]) -> Bool {
+  every square in squares { a.has(square) == b.has(square) }
+}
+
 pub fn count(equations: [Equation], pack_count: Size) -> Census {
   // The counts are what you'd get by trying every placement.
   spec listed = all_placements(pack_count)

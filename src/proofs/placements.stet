@@ -292,3 +292,30 @@ proof fn picks_each_once(squares: [Square], packs: [Square]) {
 
   prove picked.all_distinct(square => square)
 }
+
+proof fn chosen_once(squares: [Square], need: Int, packs: [Square]) {
+  require squares.all_distinct(square => square)
+  claim choices(squares, need).count(listed => agree_on(squares, listed, packs)) <= 1
+
+  if squares.last() is some(last) {
+    rest = squares[..squares.size - 1]
+    chosen_once(rest, need, packs)
+    chosen_once(rest, need - 1, packs)
+    choices_are_placements(rest, need)
+    prove every listed in choices(rest, need) {
+      agree_on(squares, listed, packs) == (agree_on(rest, listed, packs) and not packs.has(last))
+    }
+
+    prove every listed in choices(rest, need - 1) {
+      agree_on(squares, listed + [last], packs)
+        == (agree_on(rest, listed, packs) and packs.has(last))
+    }
+
+    prove choices(rest, need).count(listed => agree_on(squares, listed, packs))
+      <= Int(not packs.has(last))
+    prove choices(rest, need - 1)
+        .map(listed => listed + [last])
+        .count(listed => agree_on(squares, listed, packs))
+      <= Int(packs.has(last))
+  }
+}
