@@ -13,7 +13,7 @@
    ground, in that turn's wind.
 3. A probe or a dig is always right about its square.
 4. The helper map never clears a square where a pack could still be, going by the clues so far. So
-   it never steers me away from a real pack.
+   it never steers me away from a real pack. It uses all of my clues, and nothing else.
 5. Nobody spends effort that they don't have, and an order that's refused costs me nothing.
 6. The wind only shifts between turns.
 7. The screen gives nothing away: until the day is over, it shows only what my clues have told me.
@@ -30,5 +30,6 @@
   a square, unless it's to dig up a strike. Work on a square that the helper cleared is allowed.
 - The helper's chances are rounded down.
 - The debrief's sharpest clue is the one that ruled out the largest share of the placements left.
+- The debrief draws the snow as it lay at the start of the day, without the handlers' trail.
 - A new day after the debrief uses the next field number. Nothing is saved between runs.
 - While the terminal is smaller than 80 by 24, the game waits and takes no orders.

@@ -31,23 +31,55 @@ pack, a digit is the chance in ten, and `!` is certain. Handlers are slow, so st
 
 ## What's proved
 
-- The packs never move, and the wind changes only when a turn is ended.
-- Every reading is the sum of what each pack sends to that square in that turn's wind. How much one
-  pack sends is only tested.
+The packs and the clues:
+- The packs never move, and the wind changes only when a turn is ended. The forecast is always right.
+- A day has its course's number of packs and twelve winds. Each wind swings by up to a quarter turn
+  from the one before, and changes its force by one step at most.
+- Every reading is the sum of what each pack sends to that square in that turn's wind.
+- What a pack sends doesn't depend on the snow, and is no weaker further downhill. A hollow at least
+  doubles it, and outside a hollow none of it gets two steps upwind. The amounts are only tested.
 - Every probe and dig is right about its square.
-- The helper map clears a square only when no placement of the packs that fits the clues puts one
-  there. So it never clears a square that really holds a pack.
-- A step costs what its snow asks, nobody spends effort that they don't have, and an order that's
-  refused leaves the search as it was.
+- A sniff, a probe or a dig adds one clue, taken where that member stands. Nothing else adds a clue,
+  and none is lost.
+
+The helper map, after every clue and for any number of packs:
+- It counts exactly the placements of the packs that fit all of the team's clues so far. It knows no
+  less than the clues, and no more.
+- A square is cleared when no such placement puts a pack there, and only then. So a square that
+  really holds a pack is never cleared.
+- A square is certain when every such placement puts a pack there, and then it really has one. Any
+  other square's chance is the share of them that do, rounded down.
+
+The orders:
+- An order is refused just when the day is over, it's a repeat, it leads off the field, it asks the
+  dog to probe or dig, or it costs more effort than is left. It then leaves the search as it was.
+- Otherwise that member pays its price, and nobody else does. Only a new turn gives effort back.
+- A handler's step leaves that square firm, and nothing else changes the snow.
+- The day is won just when every pack has been dug up. Otherwise it ends with the last turn.
+- Until then the search doesn't tell where the packs are. Two searches of the same ground with the
+  same clues have the same maps and finds, wherever their packs are.
+
+These proofs stop at src/search.stet and src/course.stet. They don't cover the keys or the screen,
+and they're about calls that finish: they don't rule out a crash, or say how long a count takes.
 
 ## What's only tested
 
-- The shapes of plumes, and the effect of slopes and hollows.
-- That the helper clears every square that it can, and that its counts and chances are exact. These
-  are compared with trying every placement, for two packs on the whole field and up to nine on a
-  small one.
-- That the screen shows the search faithfully and gives away nothing beyond the clues.
-- The debrief, the keys, how the wind shifts, and that a simple player can win most days.
+- The keys and the screens. Twelve whole days, four on each course, are played by keys beside a
+  second, plain version of the rules. After each key, every square's signs, shade and yellow, the
+  side panel and the news are compared with it, and so is each page of the debrief. This is also
+  what checks the prices of the orders, and which square a step leads to.
+- That the screen gives nothing away, even in the reason for a refusal. Those days are played again
+  with other packs that fit the same clues, and other winds beyond the forecast, and every frame has
+  to be the same.
+- The shapes of plumes, and how much slopes and hollows change them.
+- That every square is as likely to get a pack, which is what makes the helper's share a true chance.
+- That a field number always gives the same day, and that a simple player can win most days.
+- The menu, the help, quitting, and putting the terminal back.
 
-Indexes and arithmetic that the compiler doesn't prove safe are checked at run time, and so is the
-rule that a new day's packs are on different squares.
+The helper's counts are also compared with a tally that's made another way, on the whole field, for
+two, three and five packs.
+
+## What's checked at run time
+
+Indexes and arithmetic that the compiler doesn't prove safe, and the rule that a new day's packs are
+on different squares.

@@ -36,7 +36,7 @@ pub type Search {
   claim every entry in @log {
     entry.turn <= @turn and if entry.clue is :reading(_, air, _) { air == @winds[entry.turn] }
   }
-  // No square is dug twice, so no pack is counted twice.
+  // No pack is dug up twice.
   claim dug_up(@log).all_distinct(square => square)
   // Night only falls after the last turn.
   claim if @is_dark { @turn + 1 == @winds.size }
