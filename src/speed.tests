@@ -1,7 +1,13 @@
 // The game doesn't freeze while the helper counts.
+import random
 import tasks
 import ./app { App }
+import ./clue { Clue }
+import ./referee { Referee }
+import ./scent
 import ./screen { Game }
+import ./grid
+import ./helper
 
 // A test's CPU time is counted from its calls and loop passes, so it's the same on every machine.
 // This much takes the built program about a third of a second.
@@ -17,4 +23,38 @@ test "a strong reading after many probes doesn't hold up the keys" {
   })
 
   expect shown.contains("The dog barks at I4")
+}
+
+// The day's readings in hollows that are strong enough to be made up in millions of ways.
+fn strong_readings(day: Referee) -> List<Clue> {
+  grid.all_squares.filter(square => day.terrain.is_hollow(square)).flat_map(nose => {
+    day.winds.filter_map(air => {
+      points = scent.reading(day.terrain, air, day.packs, nose)
+      if points >= 30 { some(Clue.reading(nose, air, points)) } else { none }
+    })
+  })
+}
+
+fn day_with_strong_readings(edit rng: random.Rng) -> Referee {
+  loop {
+    day = Referee(:exam, u32(rng.below(100_000)))
+    if strong_readings(day).size >= 3 { return day }
+  }
+}
+
+// A whole day's probes, which all miss, and are too far from `nose` to narrow down its reading.
+fn distant_misses(day: Referee, nose: grid.Square) -> List<Clue> {
+  empty = grid.all_squares.filter(square => not day.packs.has(square))
+  farthest = empty.sorted_by(square => -grid.distance(square, nose))
+  farthest[..72].map(square => Clue.check(square, :probe, false))
+}
+
+test "the hardest clues are counted promptly" {
+  set_time_limit(120s)
+  var rng = random.new(u64(each(0..8)))
+  day = day_with_strong_readings(edit rng)
+  readings = rng.sample(strong_readings(day), each(1..=3))
+  clues = distant_misses(day, readings[0].square()) + readings
+  map = tasks.isolated(limits: one_clue, () => helper.survey(day.terrain, clues, day.packs.size))
+  expect day.packs.all(pack => map.verdict(pack) != :cleared)
 }
