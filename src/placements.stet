@@ -116,8 +116,20 @@ pub fn count(equations: [Equation], pack_count: Size) -> Census {
     is_way(packs, equations, owed, none) == satisfies(packs, equations)
   }
 
+  // An equation that's owed nothing has done its work in choosing the candidates. A day can have
+  // dozens, from probes that missed, and they would slow every step of the count.
+  unpaid = equations.filter(equation => equation.total != 0)
+  debts = unpaid.map(equation => equation.total)
+  prove candidates.all_distinct(square => square)
+  prove every wanted: Square? {
+    ways(candidates, pack_count, unpaid, debts, wanted)
+      == ways(candidates, pack_count, equations, owed, wanted)
+  } by {
+    only_unpaid(candidates, pack_count, equations, owed, wanted)
+  }
+
   var by_square: PerSquare = [0; square_count]
-  placements = count_among(candidates, pack_count, equations, owed, edit by_square)
+  placements = count_among(candidates, pack_count, unpaid, debts, edit by_square)
   Census { placements, by_square }
 }
 
@@ -177,27 +189,32 @@ fn count_among(
     spec before = unused
     unused.retain(square => square != payer)
     left = List.filled_by(owed.size, i => owed[i] - equations[i].weights[payer])
-    others: List<Square> = if need == 1 {
-      []
-    } else {
-      unused.filter(square => is_within(equations, left, square))
-    }
-
     prove left == after_paying(equations, owed, payer)
-    prove need == 1 or others == unused.filter(square => stays_within(equations, left, square))
     prove every wanted: Square? {
       ways(before, need, equations, owed, wanted)
         == ways(unused, need, equations, owed, wanted)
-          + ways(others, need - 1, equations, left, still(wanted, payer))
+          + ways(unused, need - 1, equations, left, still(wanted, payer))
     } by {
       split_on(payer, before, need, equations, owed, wanted)
-      only_within(left, unused, need - 1, equations, left, still(wanted, payer))
-      none_to_place(unused, equations, left, still(wanted, payer))
     }
 
-    proof hopeless(others, need - 1, equations, left, payer)
+    proof hopeless(unused, need - 1, equations, left, payer)
 
-    found = count_among(others, need - 1, equations, left, edit by_square)
+    found = if need == 2 {
+      count_last(unused, equations, left, edit by_square)
+    } else {
+      others = unused.filter(square => is_within(equations, left, square))
+      prove others == unused.filter(square => stays_within(equations, left, square))
+      prove every wanted: Square? {
+        ways(others, need - 1, equations, left, wanted)
+          == ways(unused, need - 1, equations, left, wanted)
+      } by {
+        only_within(left, unused, need - 1, equations, left, wanted)
+      }
+
+      count_among(others, need - 1, equations, left, edit by_square)
+    }
+
     by_square[payer] += found
     total += found
   }
@@ -209,7 +226,32 @@ fn count_among(
   total
 }
 
-// When nothing is owed, the candidates all weigh nothing, so any `need` of them will do.
+// The last pack has to pay just what's still owed. Most of a slow count is spent here.
+fn count_last(
+  candidates: [Square],
+  equations: [Equation],
+  owed: [Int],
+  edit by_square: PerSquare,
+) -> Size {
+  require owed.size == equations.size
+  proved require candidates.all_distinct(square => square)
+  claim result == ways(candidates, 1, equations, owed, none)
+  claim every square: Square {
+    by_square[square] == (old by_square)[square] + ways(candidates, 1, equations, owed, square)
+  }
+
+  exact = candidates.filter(square => pays_exactly(equations, owed, square))
+  prove exact == candidates.filter(square => settles(equations, owed, square))
+  prove every wanted: Square? {
+    ways(candidates, 1, equations, owed, wanted) == free_ways(exact, 1, wanted)
+  } by {
+    one_to_place(candidates, equations, owed, wanted)
+  }
+
+  count_freely(exact, 1, edit by_square)
+}
+
+// Counts the ways when any `need` of the candidates will do, as when nothing is owed.
 fn count_freely(candidates: [Square], need: Size, edit by_square: PerSquare) -> Size {
   proved require candidates.all_distinct(square => square)
   claim result == free_ways(candidates, need, none)
@@ -239,6 +281,13 @@ fn is_within(equations: [Equation], owed: [Int], square: Square) -> Bool {
   claim result == stays_within(equations, owed, square)
 
   every i, equation in equations { equation.weights[square] <= owed[i] }
+}
+
+fn pays_exactly(equations: [Equation], owed: [Int], square: Square) -> Bool {
+  require owed.size == equations.size
+  claim result == settles(equations, owed, square)
+
+  every i, equation in equations { equation.weights[square] == owed[i] }
 }
 
 // The number of ways to pick `k` things out of `n`.

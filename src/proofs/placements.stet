@@ -58,6 +58,11 @@ spec fn stays_within(equations: [Equation], owed: [Int], square: Square) -> Bool
     and every i in 0..owed.size { equations[i].weights[square] <= owed[i] }
 }
 
+spec fn settles(equations: [Equation], owed: [Int], square: Square) -> Bool {
+  owed.size == equations.size
+    and every i in 0..owed.size { equations[i].weights[square] == owed[i] }
+}
+
 proof fn binomial_of_none(n: Int) { claim binomial(n, 0) == 1 }
 
 // The identity that `choose` uses.
@@ -172,6 +177,21 @@ proof fn none_to_place(squares: [Square], equations: [Equation], owed: [Int], wa
   }
 }
 
+// With one left, each square that gives every equation just what it's owed is a way.
+proof fn one_to_place(squares: [Square], equations: [Equation], owed: [Int], wanted: Square?) {
+  require owed.size == equations.size, squares.all_distinct(square => square)
+  claim ways(squares, 1, equations, owed, wanted)
+    == free_ways(squares.filter(square => settles(equations, owed, square)), 1, wanted)
+
+  if squares.last() is some(last) {
+    rest = squares[..squares.size - 1]
+    one_to_place(rest, equations, owed, wanted)
+    none_to_place(rest, equations, after_paying(equations, owed, last), still(wanted, last))
+    binomial_of_none(rest.count(square => settles(equations, owed, square)))
+    binomial_of_none(rest.count(square => settles(equations, owed, square)) - 1)
+  }
+}
+
 // No way uses a square that gives an equation more than `limits`, if that's at least what's owed.
 proof fn only_within(
   limits: [Int],
@@ -256,6 +276,36 @@ proof fn ways_are_listed(
         .map(packs => packs + [last])
         .count(packs => is_way(packs, equations, owed, wanted))
       == choices(rest, need - 1).count(packs => is_way(packs, equations, left, still(wanted, last)))
+  }
+}
+
+// An equation that's owed nothing can be left out, if no square gives it anything.
+proof fn only_unpaid(
+  squares: [Square],
+  need: Int,
+  equations: [Equation],
+  owed: [Int],
+  wanted: Square?,
+) {
+  require owed == equations.map(equation => equation.total)
+  require squares.all_distinct(square => square)
+  require every square in squares { stays_within(equations, owed, square) }
+
+  spec unpaid = equations.filter(equation => equation.total != 0)
+  spec debts = unpaid.map(equation => equation.total)
+  claim ways(squares, need, unpaid, debts, wanted) == ways(squares, need, equations, owed, wanted)
+
+  ways_are_listed(squares, need, unpaid, debts, wanted)
+  ways_are_listed(squares, need, equations, owed, wanted)
+  choices_are_placements(squares, need)
+  prove every packs in choices(squares, need) {
+    is_way(packs, unpaid, debts, wanted) == is_way(packs, equations, owed, wanted)
+  } by {
+    prove every equation in equations {
+      if equation.total == 0 { weigh(equation, packs) == 0 }
+    }
+
+    prove satisfies(packs, unpaid) == satisfies(packs, equations)
   }
 }
 
