@@ -93,6 +93,8 @@ pub fn count(equations: [Equation], pack_count: Size) -> Census {
     }
   } by {
     every_placement_is_listed(packs)
+
+    // The order of the packs makes no difference to what they weigh.
     prove every equation in equations {
       weigh(equation, as_listed(packs)) == weigh(equation, packs)
     }
@@ -107,7 +109,6 @@ pub fn count(equations: [Equation], pack_count: Size) -> Census {
     ways(candidates, pack_count, equations, owed, wanted)
       == listed.count(packs => is_way(packs, equations, owed, wanted))
   } by {
-    prove candidates == grid.all_squares.filter(square => stays_within(equations, owed, square))
     only_within(owed, grid.all_squares, pack_count, equations, owed, wanted)
     ways_are_listed(grid.all_squares, pack_count, equations, owed, wanted)
   }
@@ -241,7 +242,6 @@ fn count_last(
   }
 
   exact = candidates.filter(square => pays_exactly(equations, owed, square))
-  prove exact == candidates.filter(square => settles(equations, owed, square))
   prove every wanted: Square? {
     ways(candidates, 1, equations, owed, wanted) == free_ways(exact, 1, wanted)
   } by {

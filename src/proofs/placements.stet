@@ -188,7 +188,6 @@ proof fn one_to_place(squares: [Square], equations: [Equation], owed: [Int], wan
     one_to_place(rest, equations, owed, wanted)
     none_to_place(rest, equations, after_paying(equations, owed, last), still(wanted, last))
     binomial_of_none(rest.count(square => settles(equations, owed, square)))
-    binomial_of_none(rest.count(square => settles(equations, owed, square)) - 1)
   }
 }
 
@@ -304,8 +303,6 @@ proof fn only_unpaid(
     prove every equation in equations {
       if equation.total == 0 { weigh(equation, packs) == 0 }
     }
-
-    prove satisfies(packs, unpaid) == satisfies(packs, equations)
   }
 }
 
