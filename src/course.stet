@@ -3,6 +3,7 @@ import random
 import ./grid { Square }
 import ./ground
 import ./search { Search }
+import ./team { Team }
 import ./wind { Wind }
 
 pub table Course | pack_count: Size | title: Str {
@@ -24,6 +25,10 @@ const trailhead: Square = grid.square_count - grid.columns / 2
 pub fn Course.lay_out(self, field: FieldNumber) -> Search {
   claim result.pack_count() == @pack_count and result.turn_count() == 12
   claim result.has_shifting_winds()
+
+  // The player gets the whole day, with a fresh team and no clues.
+  claim result.turn == 0 and result.outcome() is none
+  claim result.team == Team.new(trailhead) and result.log.is_empty()
 
   // Each course has its own stream, so that playing one gives away nothing of another.
   var rng = random.stream(field, Int(self))

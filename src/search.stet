@@ -104,7 +104,11 @@ pub fn Search.turn_count(self) -> Size { @winds.size }
 pub fn Search.wind(self) -> Wind { @winds[@turn] }
 
 // The next turn's wind, or none in the last turn.
-pub fn Search.forecast(self) -> Wind? { @winds.get(@turn + 1) }
+pub fn Search.forecast(self) -> Wind? {
+  claim (result is none) == (@turn + 1 == @turn_count())
+
+  @winds.get(@turn + 1)
+}
 
 // The helper map as it stood after this many clues.
 pub fn Search.map_after(self, clue_count: Size) -> HelperMap {
@@ -268,8 +272,9 @@ pub fn Search.end_turn(edit self) {
     @turn == old @turn + 1 and not @is_dark and @team.has_rested(old @team)
   }
 
-  // The forecast is always right.
+  // The forecast is always right, whether it's of a wind or of nightfall.
   claim if succeeds and (old self).forecast() is some(next) { @wind() == next }
+  claim if succeeds { @is_dark == ((old self).forecast() is none) }
   claim if succeeds and old @turn + 1 == @winds.size {
     @is_dark and @turn == old @turn and @team == old @team
   }
