@@ -80,10 +80,11 @@ fn expect_field(frame: Frame, model: Referee, note: Note, before: HelperMap) {
 
 fn expect_words(frame: Frame, model: Referee, note: Note, before: HelperMap) {
   squares_left = note.map.census.by_square.count(ways => ways > 0)
-  row = "{note.turn + 1}  {report.brief(note.clue)} {"{squares_left}".pad_start(3)}"
+  row = "{note.turn + 1}  {screen.clue_row(note.clue)} {"{squares_left}".pad_start(3)}"
   expect screen.side_lines(frame).any(line => line.starts_with(row))
 
   words = frame.text().lines()[19..23].map(line => line.trim()).join(" ").trim()
+  expect words.starts_with(screen.clue_sentence(note.role, note.clue))
   expect words.ends_with(effect_of(note, before))
   if note.clue is :reading(nose, air, points) {
     shares = model.packs
@@ -91,7 +92,7 @@ fn expect_words(frame: Frame, model: Referee, note: Note, before: HelperMap) {
       .filter(((share, _)) => share > 0)
       .map(((share, name)) => "{share} from {name}")
     sources = if points == 0 { "No plume reached her." } else { "That was {shares.join(" + ")}." }
-    expect words.contains("scent {points}. Wind {air.describe()}. {sources}")
+    expect words.contains("scent {points}. Wind {screen.wind_words(air)}. {sources}")
   }
 }
 

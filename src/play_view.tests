@@ -67,8 +67,8 @@ fn sign_on(model: Referee, square: Square) -> Text {
 
 fn side_of(model: Referee) -> List<Text> {
   var lines: List<Text> = [
-    "Wind {model.winds[model.turn].describe()}",
-    "Next {model.winds.get(model.turn + 1)?.describe() else "nightfall"}",
+    "Wind {screen.wind_words(model.winds[model.turn])}",
+    "Next {model.winds.get(model.turn + 1).map(air => screen.wind_words(air)) else "nightfall"}",
   ]
   for index, role in Role.all {
     name = if role == model.selected { "[{role.title}]" } else { "{role.title} " }
@@ -79,7 +79,7 @@ fn side_of(model: Referee) -> List<Text> {
   in_play = grid.all_squares.count(square => is_open(model, square) and not model.is_dug_up(square))
   lines.push("{in_play.with_noun("square", "squares")} in play")
   for note in reverse model.notes.last_items(4) {
-    lines.push("{report.brief(note.clue)}  turn {note.turn + 1}")
+    lines.push("{screen.clue_row(note.clue)}  turn {note.turn + 1}")
   }
 
   lines
@@ -100,14 +100,14 @@ fn odds_underfoot(model: Referee) -> Text {
 // The message about a new clue.
 fn expect_news(frame: Frame, before: Referee, model: Referee) {
   message = frame.text().lines()[20..22].map(line => line.trim()).join(" ")
-  expect message.contains(" at {grid.name(model.here())}")
+  fresh = model.notes[before.notes.size].clue
+  expect message.starts_with(screen.clue_sentence(model.selected, fresh))
 
   cleared = grid.all_squares.count(square => is_open(before, square) and not is_open(model, square))
   expect message.contains("That clears") == (cleared > 0)
   expect cleared == 0 or message.contains("That clears {cleared} square")
 
-  if model.clues().last() is some(:reading(_, _, points)) {
-    expect message.contains(": scent {points}.")
+  if fresh is :reading(_, _, _) {
     known = model.packs.filter(pack => model.is_dug_up(pack)).sum(pack => model.smell_of(pack))
     expect message.contains("accounts for") == (known > 0)
     expect known == 0 or message.contains("accounts for {known}.")

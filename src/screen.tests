@@ -2,10 +2,13 @@
 import extra/term_ui as ui
 import extra/tui { Frame, Style }
 import ./app { App }
+import ./clue { Clue }
 import ./grid { Square }
 import ./ground { Ground, Snow }
 import ./helper { Verdict }
+import ./team { Role }
 import ./view
+import ./wind { Wind }
 
 pub type Game { state: App, session: ui.Session }
 
@@ -65,4 +68,42 @@ pub table verdict_sign(verdict: Verdict) -> Text {
   :open(0..=9)   => "•"
   :open(percent) => "{percent / 10}"
   :certain       => "!"
+}
+
+// The arrow and the compass point come from the way that the wind really carries scent.
+fn compass(air: Wind) -> (Text, Text) {
+  (x, y) = (air.toward.east_by + 1, air.toward.south_by + 1)
+  arrows = [["↖", "↑", "↗"], ["←", "", "→"], ["↙", "↓", "↘"]]
+  (arrows[y][x], ["N", "", "S"][y] + ["W", "", "E"][x])
+}
+
+pub fn wind_words(air: Wind) -> Text {
+  (arrow, point) = compass(air)
+  "{arrow} {air.force.name}, to {point}"
+}
+
+// How a clue should look in a list.
+pub fn clue_row(known: Clue) -> Text {
+  what = match known {
+    :reading(_, air, points) => "{compass(air).0} scent {points}"
+    :check(_, :probe, has_pack) => if has_pack { "! strike" } else { "x no strike" }
+    :check(_, :shovel, has_pack) => if has_pack { "★ dug up" } else { "x only snow" }
+  }
+
+  grid.name(known.square()).pad_end(4) + what.pad_end(11)
+}
+
+// The sentence that should tell of a clue.
+pub fn clue_sentence(role: Role, known: Clue) -> Text {
+  (who, place) = (role.title, grid.name(known.square()))
+  match known {
+    :reading(_, _, 0) => "The dog sniffs and looks back at you at {place}: scent 0."
+    :reading(_, _, points) if points < 3 => "The dog lifts her nose at {place}: scent {points}."
+    :reading(_, _, points) if points < 6 => "The dog wags hard at {place}: scent {points}."
+    :reading(_, _, points) => "The dog barks at {place}: scent {points}."
+    :check(_, :probe, true) => "{who}'s probe strikes a pack at {place}!"
+    :check(_, :probe, false) => "{who}'s probe slides through at {place}: nothing there."
+    :check(_, :shovel, true) => "{who} digs up a pack at {place}!"
+    :check(_, :shovel, false) => "{who} digs at {place}, and finds only snow."
+  }
 }
