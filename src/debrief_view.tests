@@ -23,6 +23,7 @@ test "each page of the debrief shows what its clue really did" {
   for index, note in model.notes {
     frame = game.press(if index == 0 { "" } else { "l" })
     expect_field(frame, model, note, maps[index])
+    expect_row(frame, note, index == sharpest_of(maps))
     expect_words(frame, model, note, maps[index])
     praise = if index == sharpest_of(maps) { ", the sharpest of the day ◆" } else { "" }
     expect frame.text().lines()[18].trim() == "Clue {index + 1} of {model.notes.size}{praise}"
@@ -78,11 +79,15 @@ fn expect_field(frame: Frame, model: Referee, note: Note, before: HelperMap) {
   }
 }
 
-fn expect_words(frame: Frame, model: Referee, note: Note, before: HelperMap) {
+// The row that's picked out in the list of clues.
+fn expect_row(frame: Frame, note: Note, is_sharpest: Bool) {
   squares_left = note.map.census.by_square.count(ways => ways > 0)
   row = "{note.turn + 1}  {screen.clue_row(note.clue)} {"{squares_left}".pad_start(3)}"
-  expect screen.side_lines(frame).any(line => line.starts_with(row))
+  picked = frame.runs()[3..15].flat_map(runs => runs.filter(run => run.style.reverse))
+  expect picked.map(run => run.text).join("").trim() == row + if is_sharpest { " ◆" } else { "" }
+}
 
+fn expect_words(frame: Frame, model: Referee, note: Note, before: HelperMap) {
   words = frame.text().lines()[19..23].map(line => line.trim()).join(" ").trim()
   expect words.starts_with(screen.clue_sentence(note.role, note.clue))
   expect words.ends_with(effect_of(note, before))

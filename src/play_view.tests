@@ -28,8 +28,38 @@ fn expect_screen(frame: Frame, model: Referee) {
   expect lines[1].trim_end()
     .ends_with("Turn {model.turn + 1}/12   Found {model.found_count()}/{model.packs.size}")
   expect screen.side_lines(frame).filter(line => line != "") == side_of(model)
-  expect lines[19].starts_with("{model.selected.title} is on {grid.name(model.here())}, ")
+  height = model.terrain.heights[model.here()]
+  lie = if height == 0 { "in a hollow" } else { "at height {height}" }
+  expect lines[19].starts_with("{model.selected.title} is on {grid.name(model.here())}, {lie}. ")
   expect lines[19].trim_end().ends_with(odds_underfoot(model))
+  expect_labels(frame, model)
+}
+
+// What tells the player how to read the field, and what each order costs.
+fn expect_labels(frame: Frame, model: Referee) {
+  lines = frame.text().lines()
+  expect lines[2].starts_with("    A  B  C  D  E  F  G  H  I  J  K  L  M  N  O  P")
+  for row in 1..=12 {
+    expect lines[2 + row].pad_end(3).starts_with("{row} ".pad_start(3))
+  }
+
+  (tab, legend) = [
+    ("Helper", "• may hold a pack"),
+    ("Nose", "What a pack on each square would add"),
+    ("Readings", "The latest reading"),
+    ("Heights", "The height of each square"),
+  ][model.layer]
+  expect frame.runs()[1].filter(run => run.style.reverse).map(run => run.text) == [" {tab} "]
+  expect lines[16].starts_with(legend)
+  expect lines[17].contains("∪ hollow   ~ powder (2 effort)   ≈ deep powder (3 effort)")
+
+  prices = if model.selected == :dog {
+    "sniff (3 effort)"
+  } else {
+    "probe (1 effort)   d dig (4 effort)"
+  }
+
+  expect lines[22].trim_end().ends_with(prices)
 }
 
 fn expect_square(look: Look, model: Referee, square: Square) {
