@@ -6,6 +6,9 @@
   keeps smelling, and the game says how much of a reading comes from packs that were already found.
 - How does a day end? The spec doesn't say. Here it ends when every pack is dug up, or when a fixed
   number of turns has gone by.
+- Should the ground between a pack and the dog matter? Here only the heights of their two squares
+  do, so a plume crosses a knoll or a hollow unchanged. Otherwise a knoll could block it and a
+  hollow trap it, which would change the readings on every field.
 
 ## Rules that must always hold
 1. The packs never move.
@@ -29,6 +32,7 @@
 - Repeated work is refused: a sniff on the same square in the same wind, or a second probe or dig on
   a square, unless it's to dig up a strike. Work on a square that the helper cleared is allowed.
 - The helper's chances are rounded down.
+- On the readings map, the mark of a probe or a dig covers any reading on that square.
 - The debrief's sharpest clue is the one that ruled out the largest share of the placements left.
 - The debrief draws the snow as it lay at the start of the day, without the handlers' trail.
 - A new day after the debrief uses the next field number. Nothing is saved between runs.

@@ -28,16 +28,20 @@ give the same day, so you can pass a good one on.
 
 The dog can smell the yellow squares. On the helper map, a blank square is cleared, `•` may hold a
 pack, a digit is the chance in ten, and `!` is certain. Handlers are slow, so start them walking early.
+Without color there's no yellow or shading, so use the nose and heights maps.
 
 ## What's proved
 
 The packs and the clues:
-- The packs never move, and the wind changes only when a turn is ended. The forecast is always right.
-- A day has its course's number of packs and twelve winds. Each wind swings by up to a quarter turn
-  from the one before, and changes its force by one step at most.
+- No order moves a pack, and only ending a turn changes the wind. Every turn but the last has a
+  forecast, and it's always right.
+- A day starts in its first turn, with a fresh team and no clues. It has its course's number of packs
+  and twelve winds. Each wind swings by up to a quarter turn from the one before, and changes its
+  force by one step at most.
 - Every reading is the sum of what each pack sends to that square in that turn's wind.
-- What a pack sends doesn't depend on the snow, and is no weaker further downhill. A hollow at least
-  doubles it, and outside a hollow none of it gets two steps upwind. The amounts are only tested.
+- What a pack sends doesn't depend on the snow, and would be no weaker if the dog's square were
+  lower or the pack's higher. A hollow at least doubles it, and outside a hollow none of it gets two
+  steps upwind. That it drifts downwind at all, and the amounts, are only tested.
 - Every probe and dig is right about its square.
 - A sniff, a probe or a dig adds one clue, taken where that member stands. Nothing else adds a clue,
   and none is lost.
@@ -56,8 +60,8 @@ The orders:
 - Otherwise that member pays its price, and nobody else does. Only a new turn gives effort back.
 - A handler's step leaves that square firm, and nothing else changes the snow.
 - The day is won just when every pack has been dug up. Otherwise it ends with the last turn.
-- Until then the search doesn't tell where the packs are. Two searches of the same ground with the
-  same clues have the same maps and finds, wherever their packs are.
+- Until then the search doesn't tell where the packs are. Two searches that differ only in where
+  their packs are, and in the winds beyond the forecast, have the same maps and finds.
 
 These proofs stop at src/search.stet and src/course.stet. They don't cover the keys or the screen,
 and they're about calls that finish: they don't rule out a crash, or say how long a count takes.
@@ -66,14 +70,16 @@ and they're about calls that finish: they don't rule out a crash, or say how lon
 
 - The keys and the screens. Twelve whole days, four on each course, are played by keys beside a
   second, plain version of the rules. After each key, every square's signs, shade and yellow, the
-  side panel and the news are compared with it, and so is each page of the debrief. This is also
-  what checks the prices of the orders, and which square a step leads to.
+  labels, the side panel and the news are compared with it, and so is each page of the debrief. This
+  is also what checks the prices of the orders, and which square a step leads to.
 - That the screen gives nothing away, even in the reason for a refusal. Those days are played again
   with other packs that fit the same clues, and other winds beyond the forecast, and every frame has
   to be the same.
 - The shapes of plumes, and how much slopes and hollows change them.
 - That every square is as likely to get a pack, which is what makes the helper's share a true chance.
 - That a field number always gives the same day, and that a simple player can win most days.
+- That the helper keeps up with the keys. The hardest clues, which are strong readings with five
+  packs, have to be counted within about a third of a second's work.
 - The menu, the help, quitting, and putting the terminal back.
 
 The helper's counts are also compared with a tally that's made another way, on the whole field, for
