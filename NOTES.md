@@ -1,14 +1,7 @@
 # Notes
 
 ## Open questions about the spec
-- Does a pack still smell once it's dug up? The spec says that packs never move, and that a reading
-  follows from their positions, the ground and the wind alone. So here it stays in its hole and
-  keeps smelling, and the game says how much of a reading comes from packs that were already found.
-- How does a day end? The spec doesn't say. Here it ends when every pack is dug up, or when a fixed
-  number of turns has gone by.
-- Should the ground between a pack and the dog matter? Here only the heights of their two squares
-  do, so a plume crosses a knoll or a hollow unchanged. Otherwise a knoll could block it and a
-  hollow trap it, which would change the readings on every field.
+None.
 
 ## Rules that must always hold
 1. The packs never move.
@@ -20,12 +13,18 @@
 5. Nobody spends effort that they don't have, and an order that's refused costs me nothing.
 6. The wind only shifts between turns.
 7. The screen gives nothing away: until the day is over, it shows only what my clues have told me.
+8. Until I press Enter, a plan costs nothing and changes nothing in the search.
+9. No route arrives sooner than the plan's, or as soon with more effort left. Enter does exactly what
+   those steps would do by hand.
+10. A plan gives nothing away. It follows from the ground, the team, my clues, the wind and the
+    forecast alone.
 
 ## Other rules
 - A square holds one pack at most. Any square may, even the one where the team starts.
 - Team members may share a square, and act in any order. Unused effort isn't carried over.
 - Snow that a handler has walked on costs 1 from then on, for everyone. The dog leaves no trail.
-- How deep the snow is has no effect on scent.
+- How deep the snow is has no effect on scent, and nor has the ground between a pack and the dog.
+- A dug-up pack keeps smelling, and the game says how much of a reading comes from such packs.
 - Each pack's share of a reading is rounded down to whole points before the shares are added.
 - The wind swings by an eighth or a quarter of a circle each turn, and its force changes by one step
   at most. The forecast for the next turn is always right.
@@ -33,6 +32,18 @@
   a square, unless it's to dig up a strike. Work on a square that the helper cleared is allowed.
 - The helper's chances are rounded down.
 - On the readings map, the mark of a probe or a dig covers any reading on that square.
+- A route spends effort on walking alone, and waits for a new turn only when its next step costs more
+  than is left. If night falls first, it's the route that would be best if the turns went on.
+- A member who stops short keeps that goal until they step on it, even by hand or in passing, or
+  until Enter gives them another. Enter on their own square drops it.
+- The member and the map that were chosen in a plan stay chosen when it closes.
+- The dog's preview uses the wind that the plan names, whichever turn she'd arrive in. Its chance of
+  scent leaves out dug-up packs, but counts one that a probe has only struck.
+- In a handler's plan, `w` switches nothing, and the nose map shows what the dog smells where she
+  stands, in this turn's wind. Her preview keeps its wind until the plan closes.
+- A plan lists every clue that was taken on the cursor's square, newest first. A long list takes the
+  room of the winds, and then of the team.
+- On a shared square, the selected member's letter is the only capital.
 - The debrief's sharpest clue is the one that ruled out the largest share of the placements left.
 - The debrief draws the snow as it lay at the start of the day, without the handlers' trail.
 - A new day after the debrief uses the next field number. Nothing is saved between runs.
