@@ -26,9 +26,9 @@ give the same day, so you can pass a good one on.
 | `m` | Change the map: helper, nose, readings or heights |
 | `?`, `q` | Help, quit |
 
-The dog can smell the yellow squares. On the helper map, a blank square is cleared, `•` may hold a
+The dog can smell the yellow, underlined squares. On the helper map, a blank square is cleared, `•` may hold a
 pack, a digit is the chance in ten, and `!` is certain. Handlers are slow, so start them walking early.
-Without color there's no yellow or shading, so use the nose and heights maps.
+Without color there's no shading, so use the heights map.
 
 ## What's proved
 

@@ -14,7 +14,7 @@ pub const height = 1 + grid.rows
 
 // From the lowest ground to the highest.
 const snow_shades: [u8; 6] = [74, 111, 153, 189, 255, 231]
-const lit_shades: [u8; 6] = [178, 179, 221, 222, 229, 230]
+const lit_shades: [u8; 6] = [220, 226, 227, 228, 229, 230]
 
 // These are all dark, so that they can be read on any of the shades.
 pub table Ink | color: u8 | is_bold: Bool {
@@ -31,7 +31,8 @@ pub type Mark =
   // Three characters that cover the square, in a member's color.
   | badge(Text, Role)
 
-// What to draw for one square. If `is_lit`, it's picked out in yellow.
+// What to draw for one square. If `is_lit`, it's picked out in yellow, and underlined so that it
+// shows without color too.
 pub data Tile { mark: Mark, snow: Snow, is_lit: Bool }
 
 pub fn show(terrain: Ground, tile_at: fn(Square) -> Tile) {
@@ -44,7 +45,12 @@ pub fn show(terrain: Ground, tile_at: fn(Square) -> Tile) {
       frame.put(0, 1 + y, "{y + 1}".pad_start(2), Style { dim: true })
     }
 
-    for square in grid.all_squares { draw_tile(edit frame, terrain, square, tile_at(square)) }
+    for square in grid.all_squares {
+      (x, y) = (margin + grid.column(square) * square_width, 1 + grid.row(square))
+      for offset, cell in cells_of(terrain, square, tile_at(square)) {
+        frame.put(x + offset, y, "{cell.char}", cell.style)
+      }
+    }
   })
 }
 
@@ -85,22 +91,32 @@ table jacket(role: Role) -> u8 {
   :ben => 25
 }
 
-table snow_sign(snow: Snow) -> Str {
-  :firm   => " "
-  :powder => "~"
-  :deep   => "≈"
+table snow_sign(snow: Snow) -> Char {
+  :firm   => ' '
+  :powder => '~'
+  :deep   => '≈'
 }
 
-fn draw_tile(edit frame: Frame, terrain: Ground, square: Square, tile: Tile) {
-  (x, y) = (margin + grid.column(square) * square_width, 1 + grid.row(square))
+data Cell { char: Char, style: Style }
+type Cells = [Cell; square_width]
+
+fn cells_of(terrain: Ground, square: Square, tile: Tile) -> Cells {
   background = shade(terrain.heights[square], tile.is_lit)
-  hollow_sign = if terrain.is_hollow(square) { "∪" } else { " " }
-  frame.put(x, y, "{hollow_sign} {snow_sign(tile.snow)}", inked(:faint, background))
+  var cells: Cells = [Cell { char: ' ', style: inked(:faint, background) }; square_width]
+  if terrain.is_hollow(square) { cells[0].char = '∪' }
+  cells[2].char = snow_sign(tile.snow)
   match tile.mark {
     :blank => {}
-    :sign(text, ink) => frame.put(x + 2 - text.char_count(), y, text, inked(ink, background))
-    :badge(text, role) => frame.put(x, y, text, badge_style(role))
+    :sign(text, ink) => write(edit cells, 2 - text.char_count(), text, inked(ink, background))
+    :badge(text, role) => write(edit cells, 0, text, badge_style(role))
   }
+
+  for edit cell in cells { cell.style.underline = tile.is_lit }
+  cells
+}
+
+fn write(edit cells: Cells, start: Int, text: Str, style: Style) {
+  for offset, char in text.char_list() { cells[start + offset] = Cell { char, style } }
 }
 
 fn shade(level: Height, is_lit: Bool) -> Color {

@@ -21,8 +21,8 @@ const topics: List<(Text, Text)> = [
   ),
   (
     "Dog",
-    "She smells packs on the yellow squares, so a reading of 0 clears them all. Cross two "
-      + "readings to close in on a pack.",
+    "She smells packs on the yellow, underlined squares, so a reading of 0 clears them all. "
+      + "Cross two readings to close in on a pack.",
   ),
   (
     "Handlers",

@@ -16,7 +16,8 @@ pub data Play {
   day: Search,
   selected: Role = :dog,
   layer: Layer = :helper,
-  message: Text = "The dog can smell the yellow squares. Walk her out, and press Space to sniff.",
+  message: Text =
+    "The dog can smell the yellow, underlined squares. Walk her out, and press Space to sniff.",
   // The position of the clue that the debrief shows, once the day is over.
   debrief_clue: Size = 0,
 }

@@ -64,8 +64,9 @@ fn expect_labels(frame: Frame, model: Referee) {
 
 fn expect_square(look: Look, model: Referee, square: Square) {
   letters = Role.all.filter(role => model.squares[Int(role)] == square).map(role => role.letter)
+  is_yellow = model.selected == :dog and model.smell_of(square) > 0
+  expect look.is_underlined == is_yellow
   if letters.is_empty() {
-    is_yellow = model.selected == :dog and model.smell_of(square) > 0
     expected = screen.bare_look(
       model.terrain,
       square,

@@ -20,8 +20,9 @@ pub fn Game.press(edit self, keys: Str) -> Frame {
   @session.render((edit provider) => with ui.View = edit provider { view.show(edit state) })
 }
 
-// How one square looks: its three characters, and the color behind them.
-pub data Look { text: Text, background: tui.Color }
+// How one square looks: its three characters, the color behind its sign, and what shows without
+// color.
+pub data Look { text: Text, background: tui.Color, is_underlined: Bool, is_reversed: Bool = false }
 
 const field_top = 3
 const field_left = 3
@@ -30,10 +31,15 @@ const side_left = 53
 // One for each square.
 pub fn looks(frame: Frame) -> List<Look> {
   frame.runs()[field_top..field_top + 12].flat_map(runs => {
-    cells = runs.flat_map(run => run.text.char_list().map(char => (char, run.style.background)))
+    cells = runs.flat_map(run => run.text.char_list().map(char => (char, run.style)))
     List.filled_by(16, x => {
-      [(left, background), (middle, _), (right, _)] = cells[field_left + 3 * x..][..3] else never
-      Look { text: "{left}{middle}{right}", background }
+      [(left, _), (middle, style), (right, _)] = cells[field_left + 3 * x..][..3] else never
+      Look {
+        text: "{left}{middle}{right}",
+        background: style.background,
+        is_underlined: style.underline,
+        is_reversed: style.reverse,
+      }
     })
   })
 }
@@ -49,7 +55,7 @@ pub fn side_lines(frame: Frame) -> List<Text> {
 pub fn bare_look(terrain: Ground, square: Square, sign: Str, snow: Snow, is_yellow: Bool) -> Look {
   height = terrain.heights[square]
   shades: [u8; 6] = if is_yellow {
-    [178, 179, 221, 222, 229, 230]
+    [220, 226, 227, 228, 229, 230]
   } else {
     [74, 111, 153, 189, 255, 231]
   }
@@ -60,7 +66,11 @@ pub fn bare_look(terrain: Ground, square: Square, sign: Str, snow: Snow, is_yell
     "{if height == 0 { "∪" } else { " " }}{sign}"
   }
 
-  Look { text: signs + [" ", "~", "≈"][Int(snow)], background: :numbered(shades[height]) }
+  Look {
+    text: signs + [" ", "~", "≈"][Int(snow)],
+    background: :numbered(shades[height]),
+    is_underlined: is_yellow,
+  }
 }
 
 pub table verdict_sign(verdict: Verdict) -> Text {
