@@ -91,15 +91,22 @@ fn show_field(state: Play) {
   })
 }
 
-// The badge for whoever stands on a square. The selected member's has brackets, if there's room.
+// The badge for whoever stands on a square. The selected member has brackets when alone, and in
+// company has the only capital.
 fn badge_at(state: Play, square: Square) -> Mark? {
   present = Role.all.filter(role => state.day.team.member(role).square == square)
   first = try present.first()
-  letters = present.map(role => role.letter).join("")
   if present.has(state.selected) {
+    letters = present
+      .map(role => if role == state.selected {
+        copy role.letter
+      } else {
+        role.letter.lower_ascii()
+      })
+      .join("")
     :badge(if present.size == 1 { "[{letters}]" } else { letters.pad_end(3) }, state.selected)
   } else {
-    :badge(letters.pad_start(2).pad_end(3), first)
+    :badge(present.map(role => role.letter).join("").pad_start(2).pad_end(3), first)
   }
 }
 

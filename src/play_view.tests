@@ -77,6 +77,9 @@ fn expect_square(look: Look, model: Referee, square: Square) {
     expect (grid.name(square), look) == (grid.name(square), expected)
   } else if letters.size == 1 and square == model.here() {
     expect look.text == "[{letters[0]}]"
+  } else if square == model.here() {
+    chosen = model.selected.letter
+    expect look.text.trim() == letters.join("").lower_ascii().replace(chosen.lower_ascii(), chosen)
   } else {
     expect look.text.trim() == letters.join("")
   }

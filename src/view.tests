@@ -26,7 +26,7 @@ fn screen_after(keys: Str) -> Text { frame_after(app_with([1, 3]), keys).text() 
 test "a search starts with the team together, the wind and the forecast" {
   expect screen_after("").contains(
     each(
-      " 1 DAB •  • ",
+      " 1 Dab •  • ",
       "Turn 1/2   Found 0/2",
       "Wind ← steady, to W",
       "Next → steady, to E",
@@ -44,6 +44,11 @@ test "Tab and the digits choose a member" {
   expect screen_after(each("\t", "2")).contains("[Ana]")
   expect screen_after(each("\t\t", "3")).contains("[Ben]")
   expect screen_after(each("\t\t\t", "31")).contains("[Dog]")
+}
+
+test "a shared badge shows who's selected" {
+  (keys, badges) = each(("", "Dab"), ("2", "dAb"), ("3", "daB"), ("l2", "Ab  D "), ("l3", "aB  D "))
+  expect screen_after(keys).contains(" 1 {badges}")
 }
 
 test "Space sniffs or probes, and d digs" {
@@ -65,7 +70,7 @@ test "e ends the turn, and the last one comes with a warning" {
 }
 
 test "m goes round the layers" {
-  expect screen_after("m").contains(" 1 DAB 5  4  4  3  2  1 ")
+  expect screen_after("m").contains(" 1 Dab 5  4  4  3  2  1 ")
   expect screen_after("mmmm") == screen_after("")
 }
 
