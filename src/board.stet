@@ -16,6 +16,8 @@ pub const height = 1 + grid.rows
 const snow_shades: [u8; 6] = [74, 111, 153, 189, 255, 231]
 const lit_shades: [u8; 6] = [220, 226, 227, 228, 229, 230]
 
+const white = Color.numbered(231)
+
 // These are all dark, so that they can be read on any of the shades.
 pub table Ink | color: u8 | is_bold: Bool {
   faint       | 60        | false
@@ -24,12 +26,20 @@ pub table Ink | color: u8 | is_bold: Bool {
   good        | 22        | true
 }
 
+// How the debrief draws a pack.
+pub table Pack | sign: Str | ink: Ink {
+  buried       | "■"       | :warm
+  dug_up       | "★"       | :good
+}
+
 pub type Mark =
   | blank
   // One or two characters, written on the snow.
   | sign(Text, Ink)
   // Three characters that cover the square, in a member's color.
   | badge(Text, Role)
+  // A solid block with the pack's sign, its square's chance, and the letter of anyone who's there.
+  | pack(Pack, Verdict, Role?)
 
 // What to draw for one square. If `is_lit`, it's picked out in yellow, and underlined so that it
 // shows without color too.
@@ -82,7 +92,7 @@ pub fn verdict_mark(verdict: Verdict) -> Mark {
 }
 
 pub fn badge_style(role: Role) -> Style {
-  Style { color: :numbered(231), background: :numbered(jacket(role)), bold: true }
+  Style { color: white, background: :numbered(jacket(role)), bold: true }
 }
 
 table jacket(role: Role) -> u8 {
@@ -109,6 +119,12 @@ fn cells_of(terrain: Ground, square: Square, tile: Tile) -> Cells {
     :blank => {}
     :sign(text, ink) => write(edit cells, 2 - text.char_count(), text, inked(ink, background))
     :badge(text, role) => write(edit cells, 0, text, badge_style(role))
+    :pack(pack, verdict, visitor) => {
+      :sign(chance, _) = verdict_mark(verdict) else panic("a pack's square is never cleared")
+      solid = Style { ..inked(pack.ink, white), reverse: true }
+      write(edit cells, 0, "{pack.sign}{chance}{snow_sign(tile.snow)}", solid)
+      if visitor is some(role) { write(edit cells, 2, role.letter, badge_style(role)) }
+    }
   }
 
   for edit cell in cells { cell.style.underline = tile.is_lit }

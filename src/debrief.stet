@@ -20,6 +20,11 @@ pub fn Narrowing.clears(self, square: Square) -> Bool {
   @entry.map.verdict(square) == :cleared and @before.verdict(square) != :cleared
 }
 
+// Whether one of these clues is the dig that got the pack out.
+pub fn is_dug_up(steps: [Narrowing], pack: Square) -> Bool {
+  steps.any(step => step.entry.clue == :check(pack, :shovel, true))
+}
+
 // The position of the clue that ruled out the largest share of the placements that were left.
 pub fn sharpest(steps: [Narrowing]) -> Size? {
   steps.find_min_by(step => F64(step.entry.map.placements()) / F64(step.before.placements()))

@@ -1,7 +1,7 @@
 // The screen after a search, which steps through its clues.
 import extra/term_ui as ui
 import extra/tui { Style }
-import ./board { Mark, Tile }
+import ./board { Mark, Pack, Tile }
 import ./debrief { Narrowing }
 import ./grid { Square }
 import ./report
@@ -15,7 +15,7 @@ pub fn show(day: Search, packs: [Square], edit selected: Size) {
 
   ui.label(" {debrief.headline(day, packs)}", style: Style { bold: true })
   ui.row(height: :fixed(board.height), gap: 2, () => {
-    show_field(day, packs, step)
+    show_field(day, packs, steps.first_items(selected + 1))
     ui.column(width: :fill, () => {
       ui.label("Turn Clue        Squares", style: Style { dim: true })
       selected = ui.list(
@@ -28,7 +28,7 @@ pub fn show(day: Search, packs: [Square], edit selected: Size) {
   })
 
   ui.label("")
-  ui.label("- cleared by this clue   • 1-9 still open   ★ pack found   ☆ pack missed")
+  ui.label("- cleared by this clue   • 1-9 still open   ■ buried pack   ★ dug up")
   ui.label("")
   if step is some(shown) {
     praise = if selected == sharpest { ", the sharpest of the day ◆" } else { "" }
@@ -64,16 +64,17 @@ fn list_row(step: Narrowing, is_sharpest: Bool) -> Text {
   "{turn}  {report.brief(step.entry.clue)} {squares_left}{if is_sharpest { " ◆" } else { "" }}"
 }
 
-fn show_field(day: Search, packs: [Square], step: Narrowing?) {
+// The field as it stood after the last of these clues.
+fn show_field(day: Search, packs: [Square], so_far: [Narrowing]) {
+  step = so_far.last()
   map = step?.entry.map else day.map()
-  found = day.found()
   board.show(day.terrain, square => {
-    star = if found.has(square) { "★" } else { "☆" }
-    mark: Mark = if step is some(shown) and shown.entry.clue.square() == square {
-      role = shown.entry.role
-      :badge("[{if packs.has(square) { star } else { role.letter }}]", role)
-    } else if packs.has(square) {
-      :sign(star, if found.has(square) { :good } else { :warm })
+    visitor = if step?.entry.clue.square() == square { step?.entry.role } else { none }
+    mark: Mark = if packs.has(square) {
+      pack: Pack = if debrief.is_dug_up(so_far, square) { :dug_up } else { :buried }
+      :pack(pack, map.verdict(square), visitor)
+    } else if visitor is some(role) {
+      :badge("[{role.letter}]", role)
     } else if step?.clears(square) == true {
       :sign("-", :plain)
     } else {

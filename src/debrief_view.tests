@@ -22,7 +22,7 @@ test "each page of the debrief shows what its clue really did" {
   expect game.press("").text().lines()[1].trim() == headline_of(model)
   for index, note in model.notes {
     frame = game.press(if index == 0 { "" } else { "l" })
-    expect_field(frame, model, note, maps[index])
+    expect_field(frame, model, index, maps[index])
     expect_row(frame, note, index == sharpest_of(maps))
     expect_words(frame, model, note, maps[index])
     praise = if index == sharpest_of(maps) { ", the sharpest of the day ◆" } else { "" }
@@ -56,23 +56,30 @@ fn is_newly_cleared(square: Square, note: Note, before: HelperMap) -> Bool {
   before.census.by_square[square] > 0 and note.map.census.by_square[square] == 0
 }
 
-fn expect_field(frame: Frame, model: Referee, note: Note, before: HelperMap) {
-  looks = screen.looks(frame)
+fn expect_field(frame: Frame, model: Referee, page: Int, before: HelperMap) {
+  (looks, note) = (screen.looks(frame), model.notes[page])
   for square in grid.all_squares {
     (is_new, has_pack) = (is_newly_cleared(square, note, before), model.packs.has(square))
-    star = if model.is_dug_up(square) { "★" } else { "☆" }
-    if square == note.clue.square() {
-      expect looks[square].text == "[{if has_pack { star } else { note.role.letter }}]"
+    expect looks[square].is_reversed == has_pack
+    if has_pack {
+      is_out = model.clues().find(:check(square, :shovel, true)) is some(dig) and dig <= page
+      last: Str = if square == note.clue.square() {
+        note.role.letter
+      } else {
+        [" ", "~", "≈"][Int(model.terrain.snow[square])]
+      }
+
+      chance = screen.verdict_sign(note.map.verdict(square))
+      expect looks[square].text == "{if is_out { "★" } else { "■" }}{chance}{last}"
       continue
     }
 
-    sign: Text = if has_pack {
-      star
-    } else if is_new {
-      "-"
-    } else {
-      screen.verdict_sign(note.map.verdict(square))
+    if square == note.clue.square() {
+      expect looks[square].text == "[{note.role.letter}]"
+      continue
     }
+
+    sign: Text = if is_new { "-" } else { screen.verdict_sign(note.map.verdict(square)) }
 
     expected = screen.bare_look(model.terrain, square, sign, model.terrain.snow[square], is_new)
     expect (grid.name(square), looks[square]) == (grid.name(square), expected)
@@ -83,8 +90,7 @@ fn expect_field(frame: Frame, model: Referee, note: Note, before: HelperMap) {
 fn expect_row(frame: Frame, note: Note, is_sharpest: Bool) {
   squares_left = note.map.census.by_square.count(ways => ways > 0)
   row = "{note.turn + 1}  {screen.clue_row(note.clue)} {"{squares_left}".pad_start(3)}"
-  picked = frame.runs()[3..15].flat_map(runs => runs.filter(run => run.style.reverse))
-  expect picked.map(run => run.text).join("").trim() == row + if is_sharpest { " ◆" } else { "" }
+  expect screen.side_highlight(frame) == row + if is_sharpest { " ◆" } else { "" }
 }
 
 fn expect_words(frame: Frame, model: Referee, note: Note, before: HelperMap) {

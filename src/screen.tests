@@ -28,10 +28,14 @@ const field_top = 3
 const field_left = 3
 const side_left = 53
 
+fn cells_in(row: [tui.Run]) -> List<(Char, Style)> {
+  row.flat_map(run => run.text.char_list().map(char => (char, run.style)))
+}
+
 // One for each square.
 pub fn looks(frame: Frame) -> List<Look> {
   frame.runs()[field_top..field_top + 12].flat_map(runs => {
-    cells = runs.flat_map(run => run.text.char_list().map(char => (char, run.style)))
+    cells = cells_in(runs)
     List.filled_by(16, x => {
       [(left, _), (middle, style), (right, _)] = cells[field_left + 3 * x..][..3] else never
       Look {
@@ -49,6 +53,16 @@ pub fn side_lines(frame: Frame) -> List<Text> {
   frame.text().lines()[field_top - 1..field_top + 12].map(line => {
     line.char_list()[min(side_left, line.char_count())..].map(char => "{char}").join("").trim()
   })
+}
+
+// What's picked out to the right of the field.
+pub fn side_highlight(frame: Frame) -> Text {
+  cells = frame.runs()[field_top..field_top + 12].flat_map(runs => {
+    row = cells_in(runs)
+    copy row[min(side_left, row.size)..]
+  })
+
+  cells.filter(((_, style)) => style.reverse).map(((char, _)) => "{char}").join("").trim()
 }
 
 // How a square with nobody on it should look, with a sign of up to two characters.

@@ -83,8 +83,7 @@ test "the last pack opens the debrief at the first clue" {
       "All 2 packs found, in 2 of 2 turns.",
       "Clue 1 of 3, the sharpest",
       "5 from B1 + 4",
-      " 1 [D] ★ ",
-      " ★  ",
+      " 1 [D]■3  1 ■1 ",
     )
   )
   expect screen_after(winning_keys).contains("12  -  -  - ")
@@ -96,7 +95,7 @@ test "the debrief steps through the clues, and stops at each end" {
 }
 
 test "a lost day shows where the packs were, even with no clues" {
-  expect screen_after("eejl").contains(each("Still buried: B1, D1.", " 1  •  ☆  •  ☆ ", "no clues"))
+  expect screen_after("eejl").contains(each("Still buried: B1, D1.", " 1  • ■•  • ■• ", "no clues"))
 }
 
 test "the menu starts the course that was chosen" {
