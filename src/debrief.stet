@@ -1,5 +1,6 @@
 // Works out how each clue narrowed the search.
 import ./grid { Square }
+import ./ground { Ground }
 import ./helper { HelperMap }
 import ./report
 import ./scent
@@ -18,6 +19,11 @@ pub fn narrowings(day: Search) -> List<Narrowing> {
 // Whether it was this clue that cleared the square.
 pub fn Narrowing.clears(self, square: Square) -> Bool {
   @entry.map.verdict(square) == :cleared and @before.verdict(square) != :cleared
+}
+
+// Whether this clue is a reading that a pack on the square would have added to.
+pub fn Narrowing.smells(self, terrain: Ground, square: Square) -> Bool {
+  @entry.clue is :reading(nose, air, _) and scent.strength(terrain, air, square, nose) > 0
 }
 
 // Whether one of these clues is the dig that got the pack out.

@@ -27,9 +27,10 @@ pub fn show(day: Search, packs: [Square], edit selected: Size) {
     })
   })
 
+  is_reading = step?.entry.clue is some(:reading(_, _, _))
   ui.label("")
-  ui.label("- cleared by this clue   • 1-9 still open   ■ buried pack   ★ dug up")
-  ui.label("")
+  ui.label("- cleared by this clue   • 1-9 ! still open   ■ buried pack   ★ dug up")
+  ui.label(if is_reading { "The dog could smell the yellow, underlined squares" } else { "" })
   if step is some(shown) {
     praise = if selected == sharpest { ", the sharpest of the day ◆" } else { "" }
     ui.label("Clue {selected + 1} of {steps.size}{praise}", style: Style { bold: true })
@@ -81,6 +82,6 @@ fn show_field(day: Search, packs: [Square], so_far: [Narrowing]) {
       board.verdict_mark(map.verdict(square))
     }
 
-    Tile { mark, snow: day.terrain.snow[square], is_lit: step?.clears(square) == true }
+    Tile { mark, snow: day.terrain.snow[square], is_lit: step?.smells(day.terrain, square) == true }
   })
 }

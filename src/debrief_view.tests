@@ -60,7 +60,9 @@ fn expect_field(frame: Frame, model: Referee, page: Int, before: HelperMap) {
   (looks, note) = (screen.looks(frame), model.notes[page])
   for square in grid.all_squares {
     (is_new, has_pack) = (is_newly_cleared(square, note, before), model.packs.has(square))
-    expect looks[square].is_reversed == has_pack
+    is_smelled =
+      note.clue is :reading(nose, air, _) and scent.strength(model.terrain, air, square, nose) > 0
+    expect looks[square].is_reversed == has_pack and looks[square].is_underlined == is_smelled
     if has_pack {
       is_out = model.clues().find(:check(square, :shovel, true)) is some(dig) and dig <= page
       last: Str = if square == note.clue.square() {
@@ -81,7 +83,7 @@ fn expect_field(frame: Frame, model: Referee, page: Int, before: HelperMap) {
 
     sign: Text = if is_new { "-" } else { screen.verdict_sign(note.map.verdict(square)) }
 
-    expected = screen.bare_look(model.terrain, square, sign, model.terrain.snow[square], is_new)
+    expected = screen.bare_look(model.terrain, square, sign, model.terrain.snow[square], is_smelled)
     expect (grid.name(square), looks[square]) == (grid.name(square), expected)
   }
 }
@@ -96,6 +98,8 @@ fn expect_row(frame: Frame, note: Note, is_sharpest: Bool) {
 fn expect_words(frame: Frame, model: Referee, note: Note, before: HelperMap) {
   words = frame.text().lines()[19..23].map(line => line.trim()).join(" ").trim()
   expect words.starts_with(screen.clue_sentence(note.role, note.clue))
+  expect frame.text().lines()[17].contains("could smell the yellow")
+    == (note.clue is :reading(_, _, _))
   expect words.ends_with(effect_of(note, before))
   if note.clue is :reading(nose, air, points) {
     shares = model.packs
