@@ -36,6 +36,16 @@ pub fn sharpest(steps: [Narrowing]) -> Size? {
   steps.find_min_by(step => F64(step.entry.map.placements()) / F64(step.before.placements()))
 }
 
+// The position of the next reading, strike or find, wrapping round. With no other, it's `from`.
+pub fn next_notable(steps: [Narrowing], from: Size) -> Size {
+  for ahead in 1..steps.size {
+    index = (from + ahead) % steps.size
+    if steps[index].entry.clue is not :check(_, _, false) { return index }
+  }
+
+  from
+}
+
 // What was found, and for a reading, which packs it really came from.
 pub fn Narrowing.story(self, day: Search, packs: [Square]) -> Text {
   finding = report.finding(@entry)

@@ -41,22 +41,25 @@ pub fn show(day: Search, packs: [Square], edit selected: Size) {
   }
 
   ui.spacer()
-  ui.label("Arrows step through the clues   n new day   ? help   q quit", style: Style {
-    dim: true,
-  })
+  ui.label(
+    "Arrows step through the clues   Tab skip misses   n new day   ? help   q quit",
+    style: Style { dim: true },
+  )
 
-  handle_keys(steps.size, edit selected)
+  handle_keys(steps, edit selected)
 }
 
 // The list itself takes Up, Down, Home and End.
-fn handle_keys(clue_count: Size, edit selected: Size) {
+fn handle_keys(steps: [Narrowing], edit selected: Size) {
   if ui.is_pressed(:left) or ui.is_pressed(:char('h')) or ui.is_pressed(:char('k')) {
     if selected > 0 { selected -= 1 }
   }
 
   if ui.is_pressed(:right) or ui.is_pressed(:char('l')) or ui.is_pressed(:char('j')) {
-    if selected + 1 < clue_count { selected += 1 }
+    if selected + 1 < steps.size { selected += 1 }
   }
+
+  if ui.is_pressed(:tab) { selected = debrief.next_notable(steps, selected) }
 }
 
 fn list_row(step: Narrowing, is_sharpest: Bool) -> Text {

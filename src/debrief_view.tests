@@ -30,6 +30,27 @@ test "each page of the debrief shows what its clue really did" {
   }
 }
 
+test "a pack shows as dug up from its dig onward, and Tab skips the misses" {
+  day = "l 3h h 2llllle2d" + "e".repeat(11)
+  (keys, page) = each(("", 1), ("\t", 4), ("\t\t", 1), ("l\t", 4), ("\th", 3))
+  shown = screen.on_field_7(day + keys).text()
+  expect shown.contains("Clue {page} of 4") and shown.contains("Tab skip misses")
+  expect shown.lines()[14].contains("★!A") == (page == 4)
+  expect shown.lines()[14].contains("■") == (page != 4)
+}
+
+test "Tab stops at a strike but not at an empty hole, and stays put if there's nowhere to go" {
+  (day, keys, words) = each(
+    ("3dh 2llllle2 e2d", "\t", "Clue 3 of 4"),
+    ("3dh 2llllle2 e2d", "\t\t", "Clue 4 of 4"),
+    ("3dh 2llllle2 e2d", "\t\t\t", "Clue 3 of 4"),
+    ("2 1 3h ", "l\t", "Clue 2 of 3"),
+    ("2d3h h ", "l\t", "Clue 2 of 3"),
+    ("", "\t", "no clues"),
+  )
+  expect screen.on_field_7(day + "e".repeat(12) + keys).text().contains(words)
+}
+
 fn headline_of(model: Referee) -> Text {
   missed = model.packs.filter(pack => not model.is_dug_up(pack))
   if missed.is_empty() {

@@ -20,6 +20,12 @@ pub fn Game.press(edit self, keys: Str) -> Frame {
   @session.render((edit provider) => with ui.View = edit provider { view.show(edit state) })
 }
 
+// The screen after these keys, on a new day on the Rescue exam's field 7. The team starts on I12.
+pub fn on_field_7(keys: Str) -> Frame {
+  var game = Game(App { course: :exam, field: 7 })
+  game.press("\r{keys}")
+}
+
 // How one square looks: its three characters, the color behind its sign, and what shows without
 // color.
 pub data Look { text: Text, background: tui.Color, is_underlined: Bool, is_reversed: Bool = false }
