@@ -64,6 +64,29 @@ pub fn Referee.smell_of(self, square: Square) -> Int {
   scent.strength(@terrain, @winds[@turn], square, @squares[0])
 }
 
+// The first turn in which the selected member can be on `goal`, and the most effort that they can
+// have left there. It lists every square that they can be on with each amount of effort.
+pub fn Referee.best_arrival(self, goal: Square) -> (Int, Int) {
+  var reached = Set.of([@here()]), turn = @turn, effort = @efforts[Int(@selected)]
+  loop {
+    var with_left = List.filled(effort + 1, Set<Square>())
+    with_left[effort] = reached
+    for left in reverse 0..effort + 1 {
+      if with_left[left].has(goal) { return (turn, left) }
+      for square in with_left[left].keys() {
+        reached.add(square)
+        for next in grid.Heading.all.filter_map(heading => grid.neighbor(square, heading)) {
+          if @price_of(next) <= left { with_left[left - @price_of(next)].add(next) }
+        }
+      }
+    }
+
+    (turn, effort) = (turn + 1, stamina[Int(@selected)])
+  }
+}
+
+pub fn Referee.price_of(self, square: Square) -> Int { [1, 2, 3][Int(@snow_at(square))] }
+
 pub fn Referee.press(edit self, key: Char) {
   match key {
     'h' => @walk(-1, 0)
@@ -85,7 +108,7 @@ fn Referee.walk(edit self, east: Int, south: Int) {
   (x, y) = (@here() % 16 + east, @here() / 16 + south)
   if not (0 <= x < 16 and 0 <= y < 12) { return }
   next = Square(16 * y + x)
-  if not @pays([1, 2, 3][Int(@snow_at(next))]) { return }
+  if not @pays(@price_of(next)) { return }
   @squares[Int(@selected)] = next
   if @selected != :dog { @trodden.add(next) }
 }
