@@ -2,7 +2,7 @@
 // mark.
 import extra/term_ui as ui
 import extra/tui { Color, Frame, Run, Style }
-import ./grid { Square }
+import ./grid { Heading, Square }
 import ./ground { Ground, Height, Snow }
 import ./helper { Verdict }
 import ./team { Role }
@@ -24,6 +24,7 @@ pub table Ink | color: u8 | is_bold: Bool {
   plain       | 16        | false
   warm        | 124       | true
   good        | 22        | true
+  route       | 55        | true
 }
 
 // How the debrief draws a pack.
@@ -41,9 +42,16 @@ pub type Mark =
   // A solid block with the pack's sign, its square's chance, and the letter of anyone who's there.
   | pack(Pack, Verdict, Role?)
 
-// What to draw for one square. If `is_lit`, it's picked out in yellow, and underlined so that it
-// shows without color too.
-pub data Tile { mark: Mark, snow: Snow, is_lit: Bool }
+// What to draw for one square. All of it has to show without color too.
+pub data Tile {
+  mark: Mark,
+  snow: Snow,
+  // Yellow and underlined.
+  is_lit: Bool,
+  // The way that a route leaves this square.
+  arrow: Heading? = none,
+  has_cursor: Bool = false,
+}
 
 pub fn show(terrain: Ground, tile_at: fn(Square) -> Tile) {
   ui.canvas(width: :fixed(width), height: :fixed(height), (edit frame) => {
@@ -71,7 +79,7 @@ pub fn show_ground_key() {
     runs.push(Run { text: " ", style: Style { background: :numbered(shade) } })
   }
 
-  runs.push(Run { text: " high   ∪ hollow" })
+  runs.push(Run { text: " high   {hollow_sign} hollow" })
   for snow in [Snow.powder, :deep] {
     runs.push(Run { text: "   {snow_sign(snow)} {snow.title} ({snow.effort} effort)" })
   }
@@ -101,10 +109,19 @@ table jacket(role: Role) -> u8 {
   :ben => 25
 }
 
+const hollow_sign: Char = '∪'
+
 table snow_sign(snow: Snow) -> Char {
   :firm   => ' '
   :powder => '~'
   :deep   => '≈'
+}
+
+table arrow_sign(heading: Heading) -> Char {
+  :north => '↑'
+  :east  => '→'
+  :south => '↓'
+  :west  => '←'
 }
 
 data Cell { char: Char, style: Style }
@@ -113,7 +130,7 @@ type Cells = [Cell; square_width]
 fn cells_of(terrain: Ground, square: Square, tile: Tile) -> Cells {
   background = shade(terrain.heights[square], tile.is_lit)
   var cells: Cells = [Cell { char: ' ', style: inked(:faint, background) }; square_width]
-  if terrain.is_hollow(square) { cells[0].char = '∪' }
+  if terrain.is_hollow(square) { cells[0].char = hollow_sign }
   cells[2].char = snow_sign(tile.snow)
   match tile.mark {
     :blank => {}
@@ -121,14 +138,29 @@ fn cells_of(terrain: Ground, square: Square, tile: Tile) -> Cells {
     :badge(text, role) => write(edit cells, 0, text, badge_style(role))
     :pack(pack, verdict, visitor) => {
       :sign(chance, _) = verdict_mark(verdict) else panic("a pack's square is never cleared")
-      solid = Style { ..inked(pack.ink, white), reverse: true }
-      write(edit cells, 0, "{pack.sign}{chance}{snow_sign(tile.snow)}", solid)
+      write(edit cells, 0, "{pack.sign}{chance}{snow_sign(tile.snow)}", solid(pack.ink))
       if visitor is some(role) { write(edit cells, 2, role.letter, badge_style(role)) }
     }
   }
 
+  if tile.arrow is some(heading) {
+    side = if cells[0].shows_ground() { 0 } else { 2 }
+    cells[side] = Cell { char: arrow_sign(heading), style: solid(:route) }
+  }
+
+  if tile.has_cursor {
+    if cells[0].shows_ground() { write(edit cells, 0, "(", inked(:plain, background)) }
+    if cells[2].shows_ground() { write(edit cells, 2, ")", inked(:plain, background)) }
+    for edit cell in cells { cell.style.reverse = true }
+  }
+
   for edit cell in cells { cell.style.underline = tile.is_lit }
   cells
+}
+
+// The route and the cursor may cover the ground's signs, but never a mark.
+fn Cell.shows_ground(self) -> Bool {
+  @char == hollow_sign or Snow.all.any(snow => snow_sign(snow) == @char)
 }
 
 fn write(edit cells: Cells, start: Int, text: Str, style: Style) {
@@ -142,6 +174,8 @@ fn shade(level: Height, is_lit: Bool) -> Color {
 fn inked(ink: Ink, background: Color) -> Style {
   Style { color: :numbered(ink.color), background, bold: ink.is_bold }
 }
+
+fn solid(ink: Ink) -> Style { Style { ..inked(ink, white), reverse: true } }
 
 expect verdict_mark(:open(0)) == :sign("•", :plain) and verdict_mark(:open(99)) == :sign("9", :warm)
 

@@ -1,6 +1,7 @@
 // A search as the player sits at it: who is selected, which layer is showing, and the last message.
 import ./grid { Heading }
 import ./layer { Layer }
+import ./plan { Plan }
 import ./report
 import ./search { Search }
 import ./team { Role }
@@ -18,11 +19,15 @@ pub data Play {
   layer: Layer = :helper,
   message: Text =
     "The dog can smell the yellow, underlined squares. Walk her out, and press Space to sniff.",
+  // While this is open, the keys move its cursor and give no orders.
+  plan: Plan? = none,
   // The position of the clue that the debrief shows, once the day is over.
   debrief_clue: Size = 0,
 }
 
 pub fn Play.select_next(edit self) { @selected = Role.all[(Int(@selected) + 1) % Role.all.size] }
+
+pub fn Play.open_plan(edit self) { @plan = Plan { cursor: @day.team.member(@selected).square } }
 
 // Has the selected member carry out an order, and says what came of it.
 pub fn Play.give(edit self, order: Order) {

@@ -6,16 +6,17 @@ import ./grid { Heading, Square }
 import ./layer { Layer }
 import ./play { Play }
 import ./report
+import ./route { Step }
 import ./search { Search }
 import ./team { Role }
 
-const muted = Style { dim: true }
+pub const muted = Style { dim: true }
 const recent_clue_count = 4
 
 pub fn show(edit state: Play) {
   show_tabs(state)
   ui.row(gap: 2, () => {
-    show_field(state)
+    show_field(state, [])
     ui.column(width: :fill, () => show_side(state))
   })
 
@@ -31,20 +32,31 @@ pub fn show(edit state: Play) {
 }
 
 fn handle_keys(edit state: Play) {
-  for heading in Heading.all {
-    for key in keys_for(heading) {
-      if ui.is_pressed(key) { state.give(:step(heading)) }
-    }
-  }
-
+  if pressed_heading() is some(heading) { state.give(:step(heading)) }
   if ui.is_pressed(:char(' ')) { state.give(:sense) }
   if ui.is_pressed(:char('d')) { state.give(:dig) }
   if ui.is_pressed(:char('e')) { state.give(:end_turn) }
+  if ui.is_pressed(:char('p')) { state.open_plan() }
+  handle_choices(edit state)
+}
+
+// The keys that choose a map or a member.
+pub fn handle_choices(edit state: Play) {
   if ui.is_pressed(:char('m')) { state.layer = state.layer.next() }
   if ui.is_pressed(:tab) { state.select_next() }
   for index, role in Role.all {
     if ui.is_pressed(:char(Char('1' + u8(index)))) { state.selected = role }
   }
+}
+
+pub fn pressed_heading() -> Heading? {
+  for heading in Heading.all {
+    for key in keys_for(heading) {
+      if ui.is_pressed(key) { return heading }
+    }
+  }
+
+  none
 }
 
 table keys_for(heading: Heading) -> [Key; 2] {
@@ -62,10 +74,10 @@ fn show_keys(selected: Role) {
   }
 
   ui.label("Arrows walk   {work}", style: muted)
-  ui.label("Tab or 1-3 who   e end turn   m map   ? help   q quit", style: muted)
+  ui.label("Tab or 1-3 who   p plan   e end turn   m map   ? help   q quit", style: muted)
 }
 
-fn show_tabs(state: Play) {
+pub fn show_tabs(state: Play) {
   day = state.day
   ui.row(gap: 2, () => {
     tabs = Layer.all.map(tab => Run {
@@ -81,13 +93,17 @@ fn show_tabs(state: Play) {
   })
 }
 
-fn show_field(state: Play) {
+pub fn show_field(state: Play, planned: [Step]) {
   day = state.day
   marks = state.layer.marks(day)
+  var arrows: List<Heading?> = List.filled(grid.square_count, none)
+  for next in 1..planned.size { arrows[planned[next - 1].onto] = planned[next].heading }
   board.show(day.terrain, square => Tile {
     mark: badge_at(state, square) else marks[square],
     snow: day.team.snow_at(day.terrain, square),
     is_lit: state.selected == :dog and layer.smelled_from(day, square) > 0,
+    arrow: arrows[square],
+    has_cursor: state.plan?.cursor == square,
   })
 }
 
@@ -110,7 +126,7 @@ fn badge_at(state: Play, square: Square) -> Mark? {
   }
 }
 
-fn show_side(state: Play) {
+pub fn show_side(state: Play) {
   day = state.day
   ui.label("")
   ui.label("Wind {day.wind().describe()}", style: Style { bold: true })

@@ -1,7 +1,7 @@
 // Puts clues and refusals into words.
 import ./clue { Clue }
-import ./grid
-import ./helper { Verdict }
+import ./grid { Square }
+import ./route { Route }
 import ./scent
 import ./search { Entry, Search }
 import ./team { Refusal, Role }
@@ -64,21 +64,28 @@ pub fn underfoot(day: Search, role: Role) -> Text {
     "at height {day.terrain.heights[square]}"
   }
 
-  "{role.title} is on {grid.name(square)}, {lie}. "
-    + if day.found().has(square) {
-      "The pack here has been dug up."
-    } else {
-      odds(day.map().verdict(square))
-    }
+  "{role.title} is on {grid.name(square)}, {lie}. {odds(day, square)}"
 }
 
-fn odds(verdict: Verdict) -> Text {
-  match verdict {
+pub fn under_cursor(day: Search, square: Square) -> Text {
+  lie = if day.terrain.is_hollow(square) { "a hollow, " } else { "" }
+  "{grid.name(square)} is {lie}at height {day.terrain.heights[square]}. {odds(day, square)}"
+}
+
+fn odds(day: Search, square: Square) -> Text {
+  if day.found().has(square) { return "The pack here has been dug up." }
+  match day.map().verdict(square) {
     :cleared => "No pack can be here."
     :open(0) => "The chance of a pack here is under 1%."
     :open(percent) => "The chance of a pack here is {percent}%."
     :certain => "There's a pack here, for a handler to dig up."
   }
+}
+
+pub fn journey(day: Search, role: Role, way: Route) -> Text {
+  turn = day.turn + way.arrival.turns_ahead
+  if turn >= day.turn_count() { return "The route costs {way.cost}, but night falls first." }
+  "The route costs {way.cost}. {role.title} arrives in turn {turn + 1} with {way.arrival.effort} effort left."
 }
 
 pub fn refusal(reason: Refusal, role: Role) -> Text {

@@ -5,6 +5,7 @@ import ./app { App }
 import ./debrief_view
 import ./help_view
 import ./menu_view
+import ./plan_view
 import ./play_view
 
 const page_columns = 80
@@ -50,6 +51,7 @@ fn confirm_quit(edit state: App) {
 
 fn show_stage(edit state: App) {
   edit play = state.play else return menu_view.show(edit state)
+  if play.plan is not none { return plan_view.show(edit play) }
   packs = play.day.revealed_packs() else return play_view.show(edit play)
   debrief_view.show(play.day, packs, edit play.debrief_clue)
   if ui.is_pressed(:char('n')) { state.finish_day() }
