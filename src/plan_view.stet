@@ -18,6 +18,7 @@ fn handle_keys(edit state: Play) {
 
   play_view.handle_choices(edit state)
   if ui.is_pressed(:char('p')) or ui.is_pressed(:escape) { state.plan = none }
+  if ui.is_pressed(:enter) { state.follow_plan() }
 }
 
 fn draw(state: Play, open: Plan) {
@@ -38,6 +39,6 @@ fn draw(state: Play, open: Plan) {
   ui.label(report.under_cursor(day, open.cursor))
   ui.label(report.journey(day, state.selected, way))
   ui.spacer()
-  ui.label("Arrows move the cursor", style: muted)
+  ui.label("Arrows move the cursor   Enter walk the route", style: muted)
   ui.label("Tab or 1-3 who   p or Esc close   m map   ? help   q quit", style: muted)
 }

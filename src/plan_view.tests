@@ -57,3 +57,56 @@ test "m, ? and q still work in a plan" {
   (keys, words) = each(("pmmm", "The height of each"), ("p?", "Dig up every"), ("pq", "Call off"))
   expect text_after(keys).contains(words)
 }
+
+const ana_to_b12 = "2phhhhhhh"
+
+test "Enter walks as far as this turn allows, and p picks up the rest" {
+  planned = on_field_7(ana_to_b12)
+  expect planned.text().contains("The route costs 11. Ana arrives in turn 2 with 1 effort left.")
+  expect ["C", "D", "E", "F", "G", "H"].all(
+    letter => look_at(planned, "{letter}12").text.starts_with("←•")
+  )
+
+  stopped = on_field_7("{ana_to_b12}\r")
+  for words in [
+    "Ana is on D12",
+    "[Ana] ○○○○○○ 0",
+    "Turn 1/12",
+    "p plan",
+    "Ana stops at D12, too tired to go on to B12.",
+  ] {
+    expect stopped.text().contains(words)
+  }
+
+  expect not look_at(planned, "F12").text.ends_with(" ")
+    and look_at(stopped, "F12").text.ends_with(" ")
+
+  resumed = text_after("{ana_to_b12}\re2p")
+  expect resumed.contains("\nB12 is ") and resumed.contains("The route costs 5.")
+  expect text_after("{ana_to_b12}\re2p\r").contains("[Ana] ●○○○○○ 1")
+  expect on_field_7("{ana_to_b12}\re2p\r").runs() == on_field_7("2hhhhhe2hh").runs()
+}
+
+test "Enter still walks when night falls first" {
+  expect text_after("e".repeat(11) + "{ana_to_b12}\r").contains(each("Ana is on D12", "Turn 12/12"))
+}
+
+test "a goal is kept until it's reached or replaced" {
+  (keys, cursor) = each(
+    ("p\r", "B12"),
+    ("pkk\x1b", "B12"),
+    ("e2k e2", "B12"),
+    ("3pk\r2", "B12"),
+    ("3", "I12"),
+    ("e2hhe2k", "B11"),
+    ("e2p\re2k", "B11"),
+    ("pkk\r", "B10"),
+    ("pll\re2k", "D11"),
+    ("e2pllk\re2k", "D10"),
+  )
+  expect text_after("{ana_to_b12}\r{keys}p").contains("\n{cursor} is ")
+}
+
+test "choosing a member in a plan doesn't move the cursor to their goal" {
+  expect text_after("{ana_to_b12}\r1pk2").contains("\nI11 is ")
+}

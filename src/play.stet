@@ -1,5 +1,5 @@
 // A search as the player sits at it: who is selected, which layer is showing, and the last message.
-import ./grid { Heading }
+import ./grid { Heading, Square }
 import ./layer { Layer }
 import ./plan { Plan }
 import ./report
@@ -21,13 +21,30 @@ pub data Play {
     "The dog can smell the yellow, underlined squares. Walk her out, and press Space to sniff.",
   // While this is open, the keys move its cursor and give no orders.
   plan: Plan? = none,
+  // For each member, the square that they stopped short of.
+  goals: [Square?; 3] = [none; 3],
   // The position of the clue that the debrief shows, once the day is over.
   debrief_clue: Size = 0,
 }
 
 pub fn Play.select_next(edit self) { @selected = Role.all[(Int(@selected) + 1) % Role.all.size] }
 
-pub fn Play.open_plan(edit self) { @plan = Plan { cursor: @day.team.member(@selected).square } }
+fn Play.here(self) -> Square { @day.team.member(@selected).square }
+
+pub fn Play.open_plan(edit self) { @plan = Plan { cursor: @goals[Int(@selected)] else @here() } }
+
+// Closes the plan, and walks its route as far as this turn's effort allows.
+pub fn Play.follow_plan(edit self) {
+  open = @plan.take() else panic("no plan is open")
+  @goals[Int(@selected)] = none
+  for step in open.route_for(@day, @selected).steps {
+    @message = @carry_out(:step(step.heading)) catch _ {
+      @goals[Int(@selected)] = open.cursor
+      @message = report.stopped_short(@day, @selected, open.cursor)
+      return
+    }
+  }
+}
 
 // Has the selected member carry out an order, and says what came of it.
 pub fn Play.give(edit self, order: Order) {
@@ -38,6 +55,7 @@ fn Play.carry_out(edit self, order: Order) -> Text {
   match order {
     :step(heading) => {
       @day.step(@selected, heading)
+      if @goals[Int(@selected)] == @here() { @goals[Int(@selected)] = none }
       ""
     }
     :sense => {

@@ -88,6 +88,11 @@ pub fn journey(day: Search, role: Role, way: Route) -> Text {
   "The route costs {way.cost}. {role.title} arrives in turn {turn + 1} with {way.arrival.effort} effort left."
 }
 
+pub fn stopped_short(day: Search, role: Role, goal: Square) -> Text {
+  "{role.title} stops at {grid.name(day.team.member(role).square)}, too tired to go on to {grid.name(goal)}."
+    + if day.forecast() is none { "" } else { " Next turn, p plans the rest." }
+}
+
 pub fn refusal(reason: Refusal, role: Role) -> Text {
   match reason {
     :too_tired(needed) =>
