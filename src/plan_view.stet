@@ -1,10 +1,17 @@
 // The screen while a plan is open, and its keys.
 import extra/term_ui as ui
 import ./board
+import ./grid { Square }
 import ./plan { Plan }
 import ./play { Play }
 import ./play_view { muted }
 import ./report
+
+// Beside the field and its key. That's just enough for a square with a reading in every turn, a
+// strike and a dig.
+const side_rows = board.height + 1
+const wind_rows = 4
+const team_rows = 4
 
 pub fn show(edit state: Play) {
   draw(state, state.plan else panic("no plan is open"))
@@ -31,7 +38,7 @@ fn draw(state: Play, open: Plan) {
       ui.label("Plan   ( ) cursor   → route")
     })
 
-    ui.column(width: :fill, () => play_view.show_side(state))
+    ui.column(width: :fill, () => show_side(state, open.cursor))
   })
 
   ui.label(state.layer.key)
@@ -41,4 +48,17 @@ fn draw(state: Play, open: Plan) {
   ui.spacer()
   ui.label("Arrows move the cursor   Enter walk the route", style: muted)
   ui.label("Tab or 1-3 who   p or Esc close   m map   ? help   q quit", style: muted)
+}
+
+// No clue is left out, so a long list takes the room of what's above it.
+fn show_side(state: Play, cursor: Square) {
+  entries = state.day.log.filter(entry => entry.clue.square() == cursor)
+  spare_rows = side_rows - entries.size
+  if spare_rows > wind_rows + team_rows { play_view.show_winds(state.day) }
+  if spare_rows > team_rows { play_view.show_team(state) }
+  if spare_rows > 0 {
+    ui.label("{entries.size.with_noun("clue", "clues")} at {grid.name(cursor)}")
+  }
+
+  for entry in reverse entries { ui.label(report.dated(entry)) }
 }

@@ -1,6 +1,11 @@
 import extra/tui { Frame }
+import ./app { App }
 import ./grid { Square }
-import ./screen { on_field_7 }
+import ./play { Play }
+import ./samples
+import ./screen { Game, on_field_7 }
+import ./search { Search }
+import ./wind { Bearing, Force, Wind }
 
 fn text_after(keys: Str) -> Text { on_field_7(keys).text() }
 
@@ -109,4 +114,36 @@ test "a goal is kept until it's reached or replaced" {
 
 test "choosing a member in a plan doesn't move the cursor to their goal" {
   expect text_after("{ana_to_b12}\r1pk2").contains("\nI11 is ")
+}
+
+// The dog sniffs at J12, and then Ana and Ben each probe twice.
+const sniff_and_probes = "l 2k k 3h h 1"
+
+test "a plan lists its square's clues, even those that newer ones have pushed off the list" {
+  expect not text_after(sniff_and_probes).contains("scent 0")
+  (keys, rows) = each(
+    ("p", ["1 clue at J12", "↓ steady scent 0   turn 1"]),
+    ("phk", ["1 clue at I11", "x no strike        turn 1"]),
+    ("ph", ["0 clues at I12", ""]),
+  )
+  expect screen.side_lines(on_field_7(sniff_and_probes + keys))[8..10].join("|") == rows.join("|")
+}
+
+test "every clue is listed, up to the most that a square can have" {
+  winds = List.filled_by(12, turn => Wind {
+    toward: Bearing.all[turn % 8],
+    force: Force.all[turn / 8 + 1],
+  })
+
+  day = Search.new(samples.day_with([]).terrain, [0, 1], winds, 0)
+  var game = Game(App { course: :puppy, field: 1, play: Play { day } })
+  _ = game.press("2 d1")
+  for turn in 1..=12 {
+    shown = game.press(" p").text()
+    expect shown.count("steady scent") + shown.count("strong scent") == turn
+    expect shown.contains("! strike           turn 1")
+      and shown.contains("★ dug up           turn 1")
+    expect shown.contains("q quit") and not shown.contains("…")
+    _ = game.press("pe")
+  }
 }

@@ -126,14 +126,10 @@ fn badge_at(state: Play, square: Square) -> Mark? {
   }
 }
 
-pub fn show_side(state: Play) {
+fn show_side(state: Play) {
   day = state.day
-  ui.label("")
-  ui.label("Wind {day.wind().describe()}", style: Style { bold: true })
-  ui.label("Next {day.forecast()?.describe() else "nightfall"}")
-  ui.label("")
-  for role in Role.all { show_member(day, role, role == state.selected) }
-  ui.label("")
+  show_winds(day)
+  show_team(state)
   in_play = day.map().squares_left() - day.found().size
   ui.label("{in_play.with_noun("square", "squares")} in play")
   for entry in reverse day.log.last_items(recent_clue_count) {
@@ -141,6 +137,18 @@ pub fn show_side(state: Play) {
       dim: entry.turn != day.turn,
     })
   }
+}
+
+pub fn show_winds(day: Search) {
+  ui.label("")
+  ui.label("Wind {day.wind().describe()}", style: Style { bold: true })
+  ui.label("Next {day.forecast()?.describe() else "nightfall"}")
+  ui.label("")
+}
+
+pub fn show_team(state: Play) {
+  for role in Role.all { show_member(state.day, role, role == state.selected) }
+  ui.label("")
 }
 
 fn show_member(day: Search, role: Role, is_selected: Bool) {

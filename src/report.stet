@@ -27,15 +27,28 @@ table reaction(points: Int) -> Str {
 
 // A clue in 15 columns, for a list.
 pub fn brief(known: Clue) -> Text {
-  what = match known {
+  "{grid.name(known.square()).pad_end(3)} {gist(known).pad_end(11)}"
+}
+
+// A clue with its wind and its turn, for a list of one square's clues.
+pub fn dated(entry: Entry) -> Text {
+  what = if entry.clue is :reading(_, air, points) {
+    "{air.toward.arrow} {air.force.name.pad_end(6)} scent {points}"
+  } else {
+    gist(entry.clue)
+  }
+
+  "{what.pad_end(17)}  turn {entry.turn + 1}"
+}
+
+fn gist(known: Clue) -> Text {
+  match known {
     :reading(_, air, points) => "{air.toward.arrow} scent {points}"
     :check(_, :probe, false) => "x no strike"
     :check(_, :probe, true) => "! strike"
     :check(_, :shovel, false) => "x only snow"
     :check(_, :shovel, true) => "★ dug up"
   }
-
-  "{grid.name(known.square()).pad_end(3)} {what.pad_end(11)}"
 }
 
 // The newest clue, and what it did for the helper map.
