@@ -128,6 +128,21 @@ pub fn HelperMap.squares_left(self) -> Int {
   grid.all_squares.count(square => @verdict(square) is not :cleared)
 }
 
+// Of the placements that fit the clues, the percentage that put a pack on one of these squares,
+// rounded down. The map has to be the one for those clues.
+pub fn HelperMap.chance_of_any(
+  self,
+  squares: [Square],
+  terrain: Ground,
+  clues: [Clue],
+  pack_count: Size,
+) -> Int {
+  var all_empty = Equation { weights: [0; square_count], total: 0 }
+  for square in squares { all_empty.weights[square] = 1 }
+  equations = clues.map(known => to_equation(known, terrain)) + [all_empty]
+  100 * (@placements() - placements.tally(equations, pack_count)) / @placements()
+}
+
 fn to_equation(known: Clue, terrain: Ground) -> Equation {
   claim every packs: [Square] {
     if packs.all_distinct(pack => pack) {

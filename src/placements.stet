@@ -1,7 +1,7 @@
 // Counts the ways to place the packs that satisfy some equations. It knows nothing of dogs or snow.
 //
 // A placement is a set of squares, with one pack on each.
-part proofs/placements
+part tally, proofs/placements
 
 import ./grid { Square, square_count }
 
@@ -102,6 +102,26 @@ pub fn count(equations: [Equation], pack_count: Size) -> Census {
     prove satisfies(as_listed(packs), equations)
   }
 
+  Problem { candidates, unpaid, debts } = simplify(equations, pack_count)
+  var by_square: PerSquare = [0; square_count]
+  placements = count_among(candidates, pack_count, unpaid, debts, edit by_square)
+  Census { placements, by_square }
+}
+
+// The squares that may hold a pack, and the equations that are owed something, with how much.
+data Problem { candidates: List<Square>, unpaid: List<Equation>, debts: List<Int> }
+
+fn simplify(equations: [Equation], pack_count: Size) -> Problem {
+  spec listed = all_placements(pack_count)
+  claim result.debts.size == result.unpaid.size and result.candidates.all_distinct(square => square)
+  claim every square in result.candidates { stays_within(result.unpaid, result.debts, square) }
+  claim ways(result.candidates, pack_count, result.unpaid, result.debts, none)
+    == listed.count(packs => satisfies(packs, equations))
+  claim every square: Square {
+    ways(result.candidates, pack_count, result.unpaid, result.debts, square)
+      == listed.count(packs => satisfies(packs, equations) and packs.has(square))
+  }
+
   proof grid.squares_are_distinct()
   owed = equations.map(equation => equation.total)
   candidates = grid.all_squares.filter(square => is_within(equations, owed, square))
@@ -129,9 +149,7 @@ pub fn count(equations: [Equation], pack_count: Size) -> Census {
     only_unpaid(candidates, pack_count, equations, owed, wanted)
   }
 
-  var by_square: PerSquare = [0; square_count]
-  placements = count_among(candidates, pack_count, unpaid, debts, edit by_square)
-  Census { placements, by_square }
+  Problem { candidates, unpaid, debts }
 }
 
 // Counts the ways to put `need` packs on `candidates` so that each equation gets what it's still

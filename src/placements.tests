@@ -44,6 +44,7 @@ test "the counts are exact when there's a solution" (rows: List<[Weight; world]>
   census = count(equations, packs.size)
   expect census.placements >= 1
   expect census == by_trying_every_subset(equations, packs.size)
+  expect tally(equations, packs.size) == census.placements
 }
 
 test "the counts are exact for any totals" (
@@ -52,7 +53,9 @@ test "the counts are exact for any totals" (
 ) {
   var equations = rows.first_items(3).map(((row, total)) => on_first_squares(row, total))
   equations.push(nothing_outside_the_world())
-  expect count(equations, pack_count) == by_trying_every_subset(equations, pack_count)
+  expected = by_trying_every_subset(equations, pack_count)
+  expect count(equations, pack_count) == expected
+  expect tally(equations, pack_count) == expected.placements
 }
 
 test "with no equations, every placement counts" {

@@ -13,6 +13,9 @@ import ./helper
 // This much takes the built program about a third of a second.
 const one_clue = tasks.Limits { cpu: :total(3s) }
 
+// A key that's held comes thirty times a second, and each time the view runs a few times.
+const one_preview = tasks.Limits { cpu: :total(75ms) }
+
 test "a strong reading after many probes doesn't hold up the keys" {
   set_time_limit(120s)
   var game = Game(App { course: :exam, field: 70 })
@@ -57,4 +60,10 @@ test "the hardest clues are counted promptly" {
   clues = distant_misses(day, readings[0].square()) + readings
   map = tasks.isolated(limits: one_clue, () => helper.survey(day.terrain, clues, day.packs.size))
   expect day.packs.all(pack => map.verdict(pack) != :cleared)
+
+  // A chance is hardest to work out when its squares rule out the fewest placements.
+  expect tasks.isolated(
+    limits: one_preview,
+    () => map.chance_of_any([], day.terrain, clues, day.packs.size),
+  ) == 0
 }
