@@ -1,7 +1,7 @@
 // The ways to look at the field during a search, and the mark that each puts on a square.
 import ./board { Mark }
-import ./grid { Square }
-import ./scent
+import ./grid
+import ./scent { Sniff }
 import ./search { Search }
 
 pub table Layer | title: Str | key: Str {
@@ -13,25 +13,20 @@ pub table Layer | title: Str | key: Str {
 
 pub fn Layer.next(self) -> Layer { Layer.all[(Int(self) + 1) % Layer.all.size] }
 
-// One mark for each square.
-pub fn Layer.marks(self, day: Search) -> List<Mark> {
+// One mark for each square. The nose map is for this sniff.
+pub fn Layer.marks(self, day: Search, sniff: Sniff) -> List<Mark> {
   match self {
     :helper => {
       map = day.map()
       with_checks(grid.all_squares.map(square => board.verdict_mark(map.verdict(square))), day)
     }
     :nose => grid.all_squares.map(square => {
-      points = smelled_from(day, square)
+      points = sniff.points_from(day.terrain, square)
       if points == 0 { Mark.blank } else { Mark.sign("{points}", :plain) }
     })
     :readings => with_checks(reading_marks(day), day)
     :heights => day.terrain.heights.map(height => Mark.sign("{height}", :plain))
   }
-}
-
-// What a pack on this square would add, if the dog sniffed now.
-pub fn smelled_from(day: Search, square: Square) -> Size {
-  scent.strength(day.terrain, day.wind(), square, day.team.member(:dog).square)
 }
 
 fn reading_marks(day: Search) -> List<Mark> {

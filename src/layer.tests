@@ -1,7 +1,8 @@
 import ./samples
 
 fn first_marks(layer: Layer, day: Search) -> Text {
-  layer.marks(day)[..8].map(mark => if mark is :sign(text, _) { text } else { "_" }).join("")
+  marks = layer.marks(day, Sniff { nose: day.team.member(:dog).square, air: day.wind() })
+  marks[..8].map(mark => if mark is :sign(text, _) { text } else { "_" }).join("")
 }
 
 test "each layer marks the same day in its own way" {

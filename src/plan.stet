@@ -1,16 +1,45 @@
 // A move that the player is thinking over. Nothing here can change a search.
 import ./grid { Heading, Square }
 import ./route { Route }
+import ./scent { Sniff }
 import ./search { Search }
 import ./team { Role }
 
-pub data Plan { cursor: Square }
+// What the clues say of a sniff that hasn't been taken.
+pub data Preview {
+  sniff: Sniff,
+  // How many of the squares that she'd smell may hold a pack that's still buried.
+  in_play: Size,
+  // The chance that one of them does, in percent.
+  chance: Int,
+  is_repeat: Bool,
+}
+
+// The preview is kept, since it takes too long to work out each time that the view runs.
+pub type Plan { pub readonly preview: Preview }
+
+pub fn Plan.new(day: Search, cursor: Square) -> Plan {
+  Plan { preview: preview_of(day, Sniff { nose: cursor, air: day.wind() }) }
+}
+
+pub fn Plan.cursor(self) -> Square { @preview.sniff.nose }
 
 // The cursor stops at the edges.
-pub fn Plan.move(edit self, heading: Heading) {
-  if grid.neighbor(@cursor, heading) is some(next) { @cursor = next }
+pub fn Plan.move(edit self, day: Search, heading: Heading) {
+  nose = grid.neighbor(@cursor(), heading) else return
+  @preview = preview_of(day, Sniff { ..@preview.sniff, nose })
 }
 
 pub fn Plan.route_for(self, day: Search, role: Role) -> Route {
-  route.find(day.terrain, day.team, role, @cursor)
+  route.find(day.terrain, day.team, role, @cursor())
+}
+
+fn preview_of(day: Search, sniff: Sniff) -> Preview {
+  smelled = day.squares_in_play().filter(square => sniff.points_from(day.terrain, square) > 0)
+  Preview {
+    sniff,
+    in_play: smelled.size,
+    chance: day.map().chance_of_any(smelled, day.terrain, day.clues(), day.pack_count()),
+    is_repeat: day.has_taken(sniff),
+  }
 }

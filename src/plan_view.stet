@@ -1,5 +1,6 @@
 // The screen while a plan is open, and its keys.
 import extra/term_ui as ui
+import extra/tui { Style }
 import ./board
 import ./grid { Square }
 import ./plan { Plan }
@@ -13,6 +14,8 @@ const side_rows = board.height + 1
 const wind_rows = 4
 const team_rows = 4
 
+const nose_key = "What a pack on each square would add to a reading at the cursor"
+
 pub fn show(edit state: Play) {
   draw(state, state.plan else panic("no plan is open"))
   handle_keys(edit state)
@@ -20,7 +23,7 @@ pub fn show(edit state: Play) {
 
 fn handle_keys(edit state: Play) {
   if edit state.plan is some(open) {
-    if play_view.pressed_heading() is some(heading) { open.move(heading) }
+    if play_view.pressed_heading() is some(heading) { open.move(state.day, heading) }
   }
 
   play_view.handle_choices(edit state)
@@ -30,6 +33,7 @@ fn handle_keys(edit state: Play) {
 
 fn draw(state: Play, open: Plan) {
   day = state.day
+  is_for_dog = state.selected == :dog
   way = open.route_for(day, state.selected)
   play_view.show_tabs(state)
   ui.row(gap: 2, () => {
@@ -38,16 +42,24 @@ fn draw(state: Play, open: Plan) {
       ui.label("Plan   ( ) cursor   → route")
     })
 
-    ui.column(width: :fill, () => show_side(state, open.cursor))
+    ui.column(width: :fill, () => show_side(state, open.cursor()))
   })
 
-  ui.label(state.layer.key)
+  ui.label(if is_for_dog and state.layer == :nose { nose_key } else { state.layer.key })
   board.show_ground_key()
-  ui.label(report.under_cursor(day, open.cursor))
+  ui.label(report.under_cursor(day, open.cursor()))
   ui.label(report.journey(day, state.selected, way))
+  if is_for_dog { show_preview(open) }
   ui.spacer()
   ui.label("Arrows move the cursor   Enter walk the route", style: muted)
   ui.label("Tab or 1-3 who   p or Esc close   m map   ? help   q quit", style: muted)
+}
+
+fn show_preview(open: Plan) {
+  ui.label(report.prospect(open))
+  if open.preview.is_repeat {
+    ui.label("That sniff would be refused as a repeat.", style: Style { bold: true })
+  }
 }
 
 // No clue is left out, so a long list takes the room of what's above it.

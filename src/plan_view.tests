@@ -147,3 +147,33 @@ test "every clue is listed, up to the most that a square can have" {
     _ = game.press("pe")
   }
 }
+
+test "the dog's plan says what she'd smell from the cursor" {
+  expect text_after("pkkkkk")
+    .contains("Wind ↓ steady, to S: she'd smell 12 squares in play, 27% chance of scent.")
+  expect not text_after("pkkkkk2").contains("smell")
+}
+
+test "her plan's yellow squares and nose map are what she finds when she gets there" {
+  (planned, walked) = (screen.looks(on_field_7("mpkkkkk")), screen.looks(on_field_7("mkkkkk")))
+  for square in grid.all_squares {
+    expect planned[square].is_underlined == walked[square].is_underlined
+
+    // Badges cover the two ends of her walk.
+    if grid.name(square) is not "I7" | "I12" {
+      expect planned[square].text.char_list()[1] == walked[square].text.char_list()[1]
+    }
+  }
+}
+
+test "her plan warns of a repeat" {
+  expect text_after("{sniff_and_probes}p")
+    .contains(each("smell 0 squares in play, 0% chance", "refused as a repeat"))
+  expect not text_after(sniff_and_probes + each("pk", "p2", "ep")).contains("repeat")
+}
+
+test "her chance leaves out a pack that's dug up, but not one that's only struck" {
+  expect text_after("2llllle2d1pllll")
+    .contains(each("M12 is", "The route costs 4.", "smell 8 squares in play, 15% chance"))
+  expect text_after("2llllle2 1pllll").contains("smell 9 squares in play, 100% chance")
+}

@@ -3,6 +3,7 @@ import ./grid { Heading, Square }
 import ./layer { Layer }
 import ./plan { Plan }
 import ./report
+import ./scent { Sniff }
 import ./search { Search }
 import ./team { Role }
 
@@ -29,9 +30,15 @@ pub data Play {
 
 pub fn Play.select_next(edit self) { @selected = Role.all[(Int(@selected) + 1) % Role.all.size] }
 
+// The sniff that the yellow squares and the nose map show.
+pub fn Play.shown_sniff(self) -> Sniff {
+  if @selected == :dog and @plan is some(open) { return open.preview.sniff }
+  Sniff { nose: @day.team.member(:dog).square, air: @day.wind() }
+}
+
 fn Play.here(self) -> Square { @day.team.member(@selected).square }
 
-pub fn Play.open_plan(edit self) { @plan = Plan { cursor: @goals[Int(@selected)] else @here() } }
+pub fn Play.open_plan(edit self) { @plan = Plan(@day, @goals[Int(@selected)] else @here()) }
 
 // Closes the plan, and walks its route as far as this turn's effort allows.
 pub fn Play.follow_plan(edit self) {
@@ -39,8 +46,8 @@ pub fn Play.follow_plan(edit self) {
   @goals[Int(@selected)] = none
   for step in open.route_for(@day, @selected).steps {
     @message = @carry_out(:step(step.heading)) catch _ {
-      @goals[Int(@selected)] = open.cursor
-      @message = report.stopped_short(@day, @selected, open.cursor)
+      @goals[Int(@selected)] = open.cursor()
+      @message = report.stopped_short(@day, @selected, open.cursor())
       return
     }
   }

@@ -95,15 +95,16 @@ pub fn show_tabs(state: Play) {
 
 pub fn show_field(state: Play, planned: [Step]) {
   day = state.day
-  marks = state.layer.marks(day)
+  sniff = state.shown_sniff()
+  marks = state.layer.marks(day, sniff)
   var arrows: List<Heading?> = List.filled(grid.square_count, none)
   for next in 1..planned.size { arrows[planned[next - 1].onto] = planned[next].heading }
   board.show(day.terrain, square => Tile {
     mark: badge_at(state, square) else marks[square],
     snow: day.team.snow_at(day.terrain, square),
-    is_lit: state.selected == :dog and layer.smelled_from(day, square) > 0,
+    is_lit: state.selected == :dog and sniff.points_from(day.terrain, square) > 0,
     arrow: arrows[square],
-    has_cursor: state.plan?.cursor == square,
+    has_cursor: state.plan?.cursor() == square,
   })
 }
 
@@ -130,7 +131,7 @@ fn show_side(state: Play) {
   day = state.day
   show_winds(day)
   show_team(state)
-  in_play = day.map().squares_left() - day.found().size
+  in_play = day.squares_in_play().size
   ui.label("{in_play.with_noun("square", "squares")} in play")
   for entry in reverse day.log.last_items(recent_clue_count) {
     ui.label("{report.brief(entry.clue)}  turn {entry.turn + 1}", style: Style {

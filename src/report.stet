@@ -1,6 +1,7 @@
 // Puts clues and refusals into words.
 import ./clue { Clue }
 import ./grid { Square }
+import ./plan { Plan, Preview }
 import ./route { Route }
 import ./scent
 import ./search { Entry, Search }
@@ -99,6 +100,13 @@ pub fn journey(day: Search, role: Role, way: Route) -> Text {
   turn = day.turn + way.arrival.turns_ahead
   if turn >= day.turn_count() { return "The route costs {way.cost}, but night falls first." }
   "The route costs {way.cost}. {role.title} arrives in turn {turn + 1} with {way.arrival.effort} effort left."
+}
+
+// What the dog would smell from the cursor.
+pub fn prospect(open: Plan) -> Text {
+  Preview { sniff, in_play, chance, .. } = open.preview
+  squares = in_play.with_noun("square", "squares")
+  "Wind {sniff.air.describe()}: she'd smell {squares} in play, {chance}% chance of scent."
 }
 
 pub fn stopped_short(day: Search, role: Role, goal: Square) -> Text {

@@ -31,6 +31,13 @@ table plume_in(force: Force) -> Plume {
   :strong => Plume { fade: 6, widening: 25 }
 }
 
+// Where the dog sniffs, and in what wind.
+pub data Sniff { nose: Square, air: Wind }
+
+pub fn Sniff.points_from(self, terrain: Ground, pack: Square) -> Size {
+  strength(terrain, @air, pack, @nose)
+}
+
 // What the dog reports at `nose`. Plumes that overlap add up.
 pub fn reading(terrain: Ground, air: Wind, packs: [Square], nose: Square) -> Int {
   packs.sum(pack => strength(terrain, air, pack, nose))

@@ -5,7 +5,7 @@ import ./grid { Heading, Square }
 import ./ground { Ground }
 import ./helper { HelperMap }
 import ./placements { is_placement }
-import ./scent
+import ./scent { Sniff }
 import ./team { Refusal, Role, Team }
 import ./wind { Wind }
 
@@ -149,6 +149,20 @@ pub fn Search.found(self) -> List<Square> {
   @log.filter_map(entry => if entry.clue is :check(square, :shovel, true) { square } else { none })
 }
 
+// The squares that may hold a pack that's still buried.
+pub fn Search.squares_in_play(self) -> List<Square> {
+  (map, found) = (@map(), @found())
+  grid.all_squares.filter(square => map.verdict(square) is not :cleared and not found.has(square))
+}
+
+pub fn Search.clues(self) -> List<Clue> { @log.map(entry => entry.clue) }
+
+pub fn Search.has_taken(self, sniff: Sniff) -> Bool {
+  @log.any(
+    entry => entry.clue is :reading(nose, air, _) and nose == sniff.nose and air == sniff.air
+  )
+}
+
 // Returns none while the search goes on.
 pub fn Search.outcome(self) -> Outcome? {
   // The day is won when every pack has been dug up, and otherwise goes on until night falls.
@@ -228,10 +242,7 @@ pub fn Search.sniff(edit self) {
 
   (nose, air) = (@team.member(:dog).square, @wind())
   @refuse_if_over()
-  if @log.any(entry => entry.clue is :reading(square, was, _) and square == nose and was == air) {
-    fail Refusal.already_known
-  }
-
+  if @has_taken(Sniff { nose, air }) { fail Refusal.already_known }
   @team.spend(:dog, sniff_effort)
   @record(:dog, :reading(nose, air, scent.reading(@terrain, air, @packs, nose)))
 }
@@ -304,7 +315,7 @@ fn Search.record(edit self, role: Role, fresh: Clue) {
   proved require if fresh is :check(square, :shovel, true) { not dug_up(@log).has(square) }
   claim logs_one(old self, self, role, fresh)
 
-  var clues = @log.map(entry => entry.clue)
+  var clues = @clues()
   clues.push(fresh)
   map = helper.survey(@terrain, clues, @packs.size)
   @log.push(Entry { turn: @turn, role, clue: fresh, map })
