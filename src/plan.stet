@@ -15,8 +15,13 @@ pub data Preview {
   is_repeat: Bool,
 }
 
-// The preview is kept, since it takes too long to work out each time that the view runs.
-pub type Plan { pub readonly preview: Preview }
+pub type Plan {
+  // This is kept, since it takes too long to work out each time that the view runs.
+  pub readonly preview: Preview,
+  pub readonly shows_forecast: Bool = false,
+  // Whether the player has asked for the forecast in the last turn.
+  pub readonly lacks_forecast: Bool = false,
+}
 
 pub fn Plan.new(day: Search, cursor: Square) -> Plan {
   Plan { preview: preview_of(day, Sniff { nose: cursor, air: day.wind() }) }
@@ -28,6 +33,16 @@ pub fn Plan.cursor(self) -> Square { @preview.sniff.nose }
 pub fn Plan.move(edit self, day: Search, heading: Heading) {
   nose = grid.neighbor(@cursor(), heading) else return
   @preview = preview_of(day, Sniff { ..@preview.sniff, nose })
+}
+
+// Switches the preview to the forecast, or back to this turn's wind. Only the dog's plan has one.
+pub fn Plan.switch_wind(edit self, day: Search, role: Role) {
+  @lacks_forecast = day.forecast() is none
+  if role == :dog and day.forecast() is some(forecast) {
+    @shows_forecast = not @shows_forecast
+    air = if @shows_forecast { forecast } else { day.wind() }
+    @preview = preview_of(day, Sniff { ..@preview.sniff, air })
+  }
 }
 
 pub fn Plan.route_for(self, day: Search, role: Role) -> Route {

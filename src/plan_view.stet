@@ -24,6 +24,7 @@ pub fn show(edit state: Play) {
 fn handle_keys(edit state: Play) {
   if edit state.plan is some(open) {
     if play_view.pressed_heading() is some(heading) { open.move(state.day, heading) }
+    if ui.is_pressed(:char('w')) { open.switch_wind(state.day, state.selected) }
   }
 
   play_view.handle_choices(edit state)
@@ -49,17 +50,27 @@ fn draw(state: Play, open: Plan) {
   board.show_ground_key()
   ui.label(report.under_cursor(day, open.cursor()))
   ui.label(report.journey(day, state.selected, way))
-  if is_for_dog { show_preview(open) }
+  ui.label(if is_for_dog { report.prospect(open) } else { "" })
+  show_warnings(open, is_for_dog)
   ui.spacer()
-  ui.label("Arrows move the cursor   Enter walk the route", style: muted)
+  ui.label(
+    "Arrows move the cursor   Enter walk the route   {wind_key(is_for_dog, open.shows_forecast)}",
+    style: muted,
+  )
   ui.label("Tab or 1-3 who   p or Esc close   m map   ? help   q quit", style: muted)
 }
 
-fn show_preview(open: Plan) {
-  ui.label(report.prospect(open))
-  if open.preview.is_repeat {
-    ui.label("That sniff would be refused as a repeat.", style: Style { bold: true })
-  }
+table wind_key(is_for_dog: Bool, shows_forecast: Bool) -> Str {
+  false | _     => ""
+  true  | false => "w forecast"
+  true  | true  => "w this turn's wind"
+}
+
+fn show_warnings(open: Plan, is_for_dog: Bool) {
+  var text = ""
+  if is_for_dog and open.preview.is_repeat { text.add("That sniff would be refused as a repeat. ") }
+  if open.lacks_forecast { text.add("There's no forecast in the last turn.") }
+  ui.label(text, style: Style { bold: true })
 }
 
 // No clue is left out, so a long list takes the room of what's above it.

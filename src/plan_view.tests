@@ -177,3 +177,26 @@ test "her chance leaves out a pack that's dug up, but not one that's only struck
     .contains(each("M12 is", "The route costs 4.", "smell 8 squares in play, 15% chance"))
   expect text_after("2llllle2 1pllll").contains("smell 9 squares in play, 100% chance")
 }
+
+test "w switches her preview to the forecast and back" {
+  expect text_after(each("pkkkkkw", "pwkkkkk", "pw2kkkkk1"))
+    .contains("Forecast ← strong, to W: she'd smell 14 squares in play, 31% chance of scent.")
+  expect on_field_7(each("pww", "pwpp", "p2w1", "wp")).runs() == on_field_7("p").runs()
+  expect not text_after("{sniff_and_probes}pw").contains("repeat")
+}
+
+test "a sniff is a repeat if an earlier turn's wind is forecast to come back" {
+  winds = [samples.to_west, samples.to_east, samples.to_west]
+  day = Search.new(samples.day_with([]).terrain, [1, 3], winds, 0)
+  var game = Game(App { course: :puppy, field: 1, play: Play { day } })
+  expect not game.press(" ep").text().contains("repeat")
+  expect game.press("w").text().contains(each("refused as a repeat", "100% chance"))
+}
+
+test "in the last turn, w only says that there's no forecast" {
+  keys = "e".repeat(11) + " p" + each("", "kk")
+  (before, after) = (on_field_7(keys), on_field_7("{keys}w"))
+  expect after.text().lines()[21]
+    == "{before.text().lines()[21]} There's no forecast in the last turn.".trim()
+  for row in 0..24 { expect row == 21 or after.runs()[row] == before.runs()[row] }
+}

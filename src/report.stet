@@ -106,7 +106,8 @@ pub fn journey(day: Search, role: Role, way: Route) -> Text {
 pub fn prospect(open: Plan) -> Text {
   Preview { sniff, in_play, chance, .. } = open.preview
   squares = in_play.with_noun("square", "squares")
-  "Wind {sniff.air.describe()}: she'd smell {squares} in play, {chance}% chance of scent."
+  source = if open.shows_forecast { "Forecast" } else { "Wind" }
+  "{source} {sniff.air.describe()}: she'd smell {squares} in play, {chance}% chance of scent."
 }
 
 pub fn stopped_short(day: Search, role: Role, goal: Square) -> Text {
