@@ -22,6 +22,7 @@ give the same day, so you can pass a good one on.
 | Tab or `1` `2` `3` | Choose the dog (10 effort a turn), Ana or Ben (6 each) |
 | Space | The dog sniffs (3), or a handler probes their own square (1) |
 | `d` | A handler digs (4) |
+| `p` | Plan a move, for free |
 | `e` | End the turn |
 | `m` | Change the map: helper, nose, readings or heights |
 | `?`, `q` | Help, quit |
@@ -29,6 +30,26 @@ give the same day, so you can pass a good one on.
 The dog can smell the yellow, underlined squares. On the helper map, a blank square is cleared, `•` may hold a
 pack, a digit is the chance in ten, and `!` is certain. Handlers are slow, so start them walking early.
 Without color there's no shading, so use the heights map.
+
+### Planning a move
+
+In a plan, the arrows move a cursor `( )`, and the map shows the selected member's quickest route to
+it. You see what that costs and when they'd arrive, and the clues that were taken on that square. For
+the dog, the yellow squares and the nose map follow the cursor, and the plan gives her chance of
+smelling a pack there that's still buried.
+
+| Key | What it does |
+|-|-|
+| Tab or `1` `2` `3` | Plan for someone else, with the same cursor |
+| `w` | Switch the dog's preview to the forecast, and back |
+| Enter | Walk as far as this turn's effort allows. If they stop short, `p` picks up the rest |
+| `p` or Esc | Close the plan |
+
+### The debrief
+
+The arrows step through your clues, and Tab jumps to the next reading, strike or find. Each pack is a
+solid block beside its chance, with `■` until its dig and `★` from then on. A `-` marks what that clue
+cleared, and for a reading, the squares that the dog could smell are yellow and underlined.
 
 ## What's proved
 

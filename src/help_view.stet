@@ -34,10 +34,17 @@ const topics: List<(Text, Text)> = [
     "It counts every way to place the packs that fits your clues. A square goes blank when "
       + "none of them puts a pack there. A digit says how many in ten do.",
   ),
+  (
+    "Plan",
+    "p tries out a move for free. Move the cursor to see the quickest route, that square's clues "
+      + "and what the dog would smell there. w switches her to the forecast and back. Enter walks as "
+      + "far as this turn allows, and later p picks up the rest. p or Esc closes it.",
+  ),
+  ("Debrief", "Tab jumps to the next reading, strike or find."),
 ]
 
 pub fn show() {
-  ui.column(height: :fill, gap: 1, padding: (1, 1), () => {
+  ui.column(height: :fill, padding: (1, 1), () => {
     for (title, body) in topics {
       ui.row(() => {
         ui.label(title, style: Style { bold: true }, width: :fixed(10))

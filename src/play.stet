@@ -18,8 +18,7 @@ pub data Play {
   day: Search,
   selected: Role = :dog,
   layer: Layer = :helper,
-  message: Text =
-    "The dog can smell the yellow, underlined squares. Walk her out, and press Space to sniff.",
+  message: Text = "The dog can smell the yellow, underlined squares. Walk her out and press Space to sniff, or press p to plan her move first.",
   // While this is open, the keys move its cursor and give no orders.
   plan: Plan? = none,
   // For each member, the square that they stopped short of.

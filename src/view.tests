@@ -112,7 +112,15 @@ test "n leads from the debrief to a fresh field, and does nothing during a searc
 }
 
 test "the help fits on the screen, and the search waits behind it" {
-  expect screen_after("?").contains(each("Dig up every pack", "in ten do."))
+  expect screen_after("?").contains(
+    each(
+      "Dig up every pack",
+      "in ten do.",
+      "p or Esc closes it.",
+      "strike or find.",
+      "? or Esc go back",
+    )
+  )
   expect screen_after("?e l" + each("?", "\x1b")) == screen_after("")
 }
 
