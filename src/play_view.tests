@@ -31,7 +31,8 @@ fn expect_screen(frame: Frame, model: Referee) {
   height = model.terrain.heights[model.here()]
   lie = if height == 0 { "in a hollow" } else { "at height {height}" }
   expect lines[19].starts_with("{model.selected.title} is on {grid.name(model.here())}, {lie}. ")
-  expect lines[19].trim_end().ends_with(odds_underfoot(model))
+  expect lines[19].trim_end()
+    .ends_with(screen.odds_ending(model.map.verdict(model.here()), model.is_dug_up(model.here())))
   expect_labels(frame, model)
 }
 
@@ -120,16 +121,6 @@ fn side_of(model: Referee) -> List<Text> {
 }
 
 fn is_open(model: Referee, square: Square) -> Bool { model.map.census.by_square[square] > 0 }
-
-fn odds_underfoot(model: Referee) -> Text {
-  if model.is_dug_up(model.here()) { return "has been dug up." }
-  match model.map.verdict(model.here()) {
-    :cleared => "No pack can be here."
-    :open(0) => " is under 1%."
-    :open(percent) => " is {percent}%."
-    :certain => "for a handler to dig up."
-  }
-}
 
 // The message about a new clue.
 fn expect_news(frame: Frame, before: Referee, model: Referee) {

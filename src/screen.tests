@@ -6,6 +6,7 @@ import ./clue { Clue }
 import ./grid { Square }
 import ./ground { Ground, Snow }
 import ./helper { Verdict }
+import ./search { Search }
 import ./team { Role }
 import ./view
 import ./wind { Wind }
@@ -19,6 +20,8 @@ pub fn Game.press(edit self, keys: Str) -> Frame {
   edit state = @state
   @session.render((edit provider) => with ui.View = edit provider { view.show(edit state) })
 }
+
+pub fn Game.day(self) -> Search { @state.play?.day else panic("the menu is showing") }
 
 // The screen after these keys, on a new day on the Rescue exam's field 7. The team starts on I12.
 pub fn on_field_7(keys: Str) -> Frame {
@@ -98,6 +101,17 @@ pub table verdict_sign(verdict: Verdict) -> Text {
   :open(0..=9)   => "•"
   :open(percent) => "{percent / 10}"
   :certain       => "!"
+}
+
+// How the sentence about a square's chance should end.
+pub fn odds_ending(verdict: Verdict, is_dug_up: Bool) -> Text {
+  if is_dug_up { return "has been dug up." }
+  match verdict {
+    :cleared => "No pack can be here."
+    :open(0) => " is under 1%."
+    :open(percent) => " is {percent}%."
+    :certain => "for a handler to dig up."
+  }
 }
 
 // The arrow and the compass point come from the way that the wind really carries scent.

@@ -1,0 +1,167 @@
+// Opens plans all through whole days, and compares each with the referee's account.
+import random { Rng }
+import extra/tui { Frame }
+import ./app { App }
+import ./clue { Clue }
+import ./course { Course }
+import ./grid { Square }
+import ./helper
+import ./referee { Referee }
+import ./scent
+import ./screen { Game, Look }
+import ./wind { Wind }
+
+test "at any point of a day, a plan shows what the rules say, and Enter walks it" {
+  set_time_limit(120s)
+  (course, field) = (each(Course.all), each(referee.sample_fields))
+  var model = Referee(course, field), game = Game(App { course, field }), rng = random.new(field)
+  _ = game.press("\r")
+  for pressed, key in model.keys_for_day(field) {
+    if pressed % 13 == 0 { try_a_plan(game, model, edit rng) }
+    model.press(key)
+    _ = game.press("{key}")
+  }
+}
+
+fn try_a_plan(game: Game, model: Referee, edit rng: Rng) {
+  places = if rng.chance(0.3) {
+    model.clues().map(known => known.square())
+  } else {
+    grid.all_squares
+  }
+
+  cursor = rng.choice(places) else model.here()
+  shows_forecast = model.turn < 11 and rng.chance(0.5)
+
+  var planning = copy game, unplanned = copy game
+  before = unplanned.press("")
+  frame =
+    planning.press("p{keys_between(model.here(), cursor)}{if shows_forecast { "w" } else { "" }}")
+  expect not frame.text().contains("…")
+  expect planning.day() == game.day()
+
+  air = model.winds[model.turn + Int(shows_forecast)]
+  path = marked_path(screen.looks(frame), model.here(), cursor)
+  expect_field(screen.looks(frame), screen.looks(before), model, cursor, air)
+  expect_square(frame, model, cursor)
+  expect_journey(frame, model, path)
+  if model.selected == :dog { expect_preview(frame, model, cursor, air) }
+  _ = planning.press("\r")
+  _ = unplanned.press(keys_for_this_turn(model, path))
+  expect planning.day() == unplanned.day()
+}
+
+fn keys_between(from: Square, to: Square) -> Text {
+  (east, south) = (to % 16 - from % 16, to / 16 - from / 16)
+  (if east < 0 { "h" } else { "l" }).repeat(east.abs())
+    + (if south < 0 { "k" } else { "j" }).repeat(south.abs())
+}
+
+// The squares from the start to the cursor, found by following the arrows backward.
+fn marked_path(looks: [Look], start: Square, cursor: Square) -> List<Square> {
+  var came_from = Map<Int, Square>(), path: List<Square> = [cursor]
+  for square in grid.all_squares {
+    for (arrow, offset) in [("↑", -16), ("→", 1), ("↓", 16), ("←", -1)] {
+      if looks[square].text.contains(arrow) {
+        expect came_from.put(square + offset, square) is none
+      }
+    }
+  }
+
+  while came_from.swap_remove(path[0]) is some(previous) { path.insert(0, previous) }
+  if start != cursor { path.insert(0, start) }
+  expect came_from.is_empty()
+  for next in 1..path.size { expect grid.distance(path[next - 1], path[next]) == 10 }
+  path
+}
+
+fn expect_field(looks: [Look], before: [Look], model: Referee, cursor: Square, air: Wind) {
+  for square in grid.all_squares {
+    points = scent.strength(model.terrain, air, square, cursor)
+    expect looks[square].is_reversed == (square == cursor)
+    expect looks[square].is_underlined == (model.selected == :dog and points > 0)
+    if model.selected == :dog and model.layer == 1 and not model.squares.has(square) {
+      expect signs_in(looks[square]) == if points == 0 { "" } else { "{points}" }
+    } else {
+      expect signs_in(looks[square]) == signs_in(before[square])
+    }
+  }
+}
+
+// What a square shows besides the ground, the route and the cursor.
+fn signs_in(look: Look) -> Text {
+  look.text.char_list()
+    .map(char => "{char}")
+    .filter(sign => not " ∪~≈↑→↓←()".contains(sign))
+    .join("")
+}
+
+fn expect_square(frame: Frame, model: Referee, cursor: Square) {
+  text = frame.text()
+  line = text.lines()[18]
+  expect line.starts_with("{grid.name(cursor)} is ")
+    and line.contains("at height {model.terrain.heights[cursor]}. ")
+  expect line.ends_with(screen.odds_ending(model.map.verdict(cursor), model.is_dug_up(cursor)))
+
+  rows = model.notes.reversed().filter(note => note.clue.square() == cursor).map(note => {
+    what = if note.clue is :reading(_, air, points) {
+      "{screen.wind_words(air).cut(',').0} scent {points}"
+    } else {
+      copy screen.clue_row(note.clue)[4..].trim()
+    }
+
+    "{what} turn {note.turn + 1}"
+  })
+
+  listed = screen.side_lines(frame).filter(row => row.contains(" turn "))
+  expect listed.map(row => row.words().list().join(" ")) == rows
+}
+
+fn expect_journey(frame: Frame, model: Referee, path: [Square]) {
+  var turn = model.turn, left = model.efforts[Int(model.selected)]
+  for square in path[1..] {
+    if model.price_of(square) > left { (turn, left) = (turn + 1, [10, 6, 6][Int(model.selected)]) }
+    left -= model.price_of(square)
+  }
+
+  expect (turn, left) == model.best_arrival(path[path.size - 1])
+  ending = if turn < 12 {
+    ". {model.selected.title} arrives in turn {turn + 1} with {left} effort left."
+  } else {
+    ", but night falls first."
+  }
+
+  expect frame.text().lines()[19]
+    == "The route costs {path[1..].sum(square => model.price_of(square))}{ending}"
+}
+
+fn expect_preview(frame: Frame, model: Referee, cursor: Square, air: Wind) {
+  smelled = grid.all_squares.filter(square => {
+    scent.strength(model.terrain, air, square, cursor) > 0
+      and model.map.census.by_square[square] > 0
+      and not model.is_dug_up(square)
+  })
+
+  misses = smelled.map(square => Clue.check(square, :probe, false))
+  all = model.map.placements()
+  scented =
+    all - helper.survey(model.terrain, model.clues() + misses, model.packs.size).placements()
+  squares = smelled.size.with_noun("square", "squares")
+  expect frame.text().contains(
+    "{screen.wind_words(air)}: she'd smell {squares} in play, {100 * scented / all}% chance"
+  )
+  expect frame.text().contains("refused as a repeat")
+    == model.clues().any(known => known is :reading(nose, was, _) and nose == cursor and was == air)
+}
+
+// The keys that walk the path, until a step is too dear.
+fn keys_for_this_turn(model: Referee, path: [Square]) -> Text {
+  var keys = "", left = model.efforts[Int(model.selected)]
+  for next in 1..path.size {
+    left -= model.price_of(path[next])
+    if left < 0 { break }
+    keys.add(keys_between(path[next - 1], path[next]))
+  }
+
+  keys
+}
