@@ -18,15 +18,19 @@ test "two days with the same clues look the same, all day long" {
   (course, field) = (each(Course.all), each(referee.sample_fields))
   start = Referee(course, field)
   keys = start.keys_for_day(field)
-  real = frames(App { course, field, play: Play { day: course.lay_out(field) } }, keys)
+  var game = Game(App { course, field, play: Play { day: course.lay_out(field) } })
+  var real = frames(edit game, [])
   var model = copy start, rng = random.new(field), twin_count = 0, twins_after_a_find = 0
+  var rng_for_plans = random.new(field)
   for pressed, key in keys {
     // There's a new twin for each turn, since the old one seldom fits the new clues.
     if key == 'e' or pressed == keys.size - 1 {
       packs = other_packs(model, edit rng)
       day = Search.new(start.terrain, packs, other_winds(model), start.squares[0])
-      twin = frames(App { course, field, play: Play { day } }, keys[..pressed])
-      for at, frame in twin { expect (at, frame) == (at, real[at]) }
+      var twin = Game(App { course, field, play: Play { day } }), planning = copy game
+      for at, frame in frames(edit twin, keys[..pressed]) { expect (at, frame) == (at, real[at]) }
+      plan = keys_for_plan(edit rng_for_plans)
+      expect frames(edit twin, plan) == frames(edit planning, plan)
       if packs.sorted() != model.packs.sorted() {
         twin_count += 1
         if model.found_count() > 0 { twins_after_a_find += 1 }
@@ -34,15 +38,22 @@ test "two days with the same clues look the same, all day long" {
     }
 
     model.press(key)
+    real.push(game.press("{key}").runs())
   }
 
   // The test shows nothing once the clues have pinned every pack down.
   expect twin_count >= 3 and (course != :exam or twins_after_a_find >= 3)
 }
 
+// A plan for the dog in both winds, and then for anyone, which is walked and opened again.
+fn keys_for_plan(edit rng: Rng) -> List<Char> {
+  moves = List.filled_by(2, _ => ["h", "j", "k", "l"][rng.below(4)].repeat(3))
+  "1p{moves[0]}w{moves[1]}{rng.between(1, 3)}\rp".char_list()
+}
+
 // The first frame, and the one after each key.
-fn frames(take state: App, keys: [Char]) -> List<List<List<Run>>> {
-  var game = Game(state), seen = List<List<List<Run>>>()
+fn frames(edit game: Game, keys: [Char]) -> List<List<List<Run>>> {
+  var seen = List<List<List<Run>>>()
   seen.push(game.press("").runs())
   for key in keys { seen.push(game.press("{key}").runs()) }
   seen

@@ -13,19 +13,37 @@ import ./helper
 // This much takes the built program about a third of a second.
 const one_clue = tasks.Limits { cpu: :total(3s) }
 
-// A key that's held comes thirty times a second, and each time the view runs a few times.
+// A key that's held comes thirty times a second. The chance of scent gets a quarter of that time.
+const one_held_key = tasks.Limits { cpu: :total(300ms) }
 const one_preview = tasks.Limits { cpu: :total(75ms) }
+
+// On the exam's field 70, these leave the dog in a hollow, about to take one.
+const to_strong_reading =
+  "\r2l l l 3k j h 1kkkkkkkke2l l l 3k k l 1e2l k 3l j l 1e2k k3l l l1e2k j 3l h 1"
 
 test "a strong reading after many probes doesn't hold up the keys" {
   set_time_limit(120s)
   var game = Game(App { course: :exam, field: 70 })
-  _ = game.press("\r2l l l 3k j h 1kkkkkkkke2l l l 3k k l 1e2l k 3l j l 1e2k k3l l l1e2k j 3l h 1")
+  _ = game.press(to_strong_reading)
   shown = tasks.isolated(limits: one_clue, () => {
     var sniffing = copy game
     sniffing.press(" ").text()
   })
 
   expect shown.contains("The dog barks at I4")
+}
+
+test "the cursor keeps up with a held key after a strong reading" {
+  set_time_limit(120s)
+  var game = Game(App { course: :exam, field: 70 })
+  _ = game.press("{to_strong_reading} ")
+  for key in "pkkkhhhhhhhhjjjjjjjjjjjwlllllllllllllllkkkkkkkkhhhhhhh".chars {
+    game = tasks.isolated(limits: one_held_key, () => {
+      var moving = copy game
+      expect moving.press("{key}").text().contains("% chance of scent.")
+      moving
+    })
+  }
 }
 
 // The day's readings in hollows that are strong enough to be made up in millions of ways.

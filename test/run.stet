@@ -30,6 +30,14 @@ fn main() {
   terminal.add("\x1b[B\r".bytes)
   wait_for(terminal, edit screen, "Turn 1/12")
 
+  // A plan that's closed by Esc, and one that's walked.
+  terminal.add("p\x1b[A".bytes)
+  wait_for(terminal, edit screen, "I11 is ")
+  terminal.add("\x1b".bytes)
+  wait_for(terminal, edit screen, "Dog is on I12")
+  terminal.add("p\x1b[D\r".bytes)
+  wait_for(terminal, edit screen, "Dog is on H12")
+
   // A whole day on the largest course, with a step and a sniff in each turn.
   terminal.add("k e".repeat(12).bytes)
   wait_for(terminal, edit screen, "Night falls, with 0 of 5 found.")
