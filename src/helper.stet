@@ -128,8 +128,13 @@ pub fn HelperMap.squares_left(self) -> Int {
   grid.all_squares.count(square => @verdict(square) is not :cleared)
 }
 
+// Whether `percent` is this share of the whole, rounded down.
+pub spec fn is_percentage(percent: Int, share: Int, whole: Int) -> Bool {
+  percent * whole <= 100 * share < (percent + 1) * whole
+}
+
 // Of the placements that fit the clues, the percentage that put a pack on one of these squares,
-// rounded down. The map has to be the one for those clues.
+// rounded down.
 pub fn HelperMap.chance_of_any(
   self,
   squares: [Square],
@@ -137,10 +142,33 @@ pub fn HelperMap.chance_of_any(
   clues: [Clue],
   pack_count: Size,
 ) -> Int {
+  proved require @is_exact(terrain, clues, pack_count)
+
+  spec fits = fitting(terrain, clues, pack_count)
+  claim is_percentage(result, fits.count(packs => packs.any(pack => squares.has(pack))), fits.size)
+
   var all_empty = Equation { weights: [0; square_count], total: 0 }
-  for square in squares { all_empty.weights[square] = 1 }
+  for square in 0..square_count {
+    invariant all_empty.total == 0
+    invariant every done in 0..square { all_empty.weights[done] == Int(squares.has(done)) }
+
+    all_empty.weights[square] = Int(squares.has(square))
+  }
+
   equations = clues.map(known => to_equation(known, terrain)) + [all_empty]
-  100 * (@placements() - placements.tally(equations, pack_count)) / @placements()
+  proof placements.only_placements_are_listed(pack_count)
+  prove every packs in all_placements(pack_count) {
+    satisfies(packs, equations)
+      == (clue.all_fit(clues, terrain, packs) and not packs.any(pack => squares.has(pack)))
+  } by {
+    prove (weigh(all_empty, packs) == 0) == not packs.any(pack => squares.has(pack))
+    prove satisfies(packs, equations[..clues.size]) == clue.all_fit(clues, terrain, packs)
+  }
+
+  misses = placements.tally(equations, pack_count)
+  prove misses == fits.count(packs => not packs.any(pack => squares.has(pack)))
+  prove @placements() - misses == fits.count(packs => packs.any(pack => squares.has(pack)))
+  100 * (@placements() - misses) / @placements()
 }
 
 fn to_equation(known: Clue, terrain: Ground) -> Equation {

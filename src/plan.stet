@@ -1,5 +1,7 @@
 // A move that the player is thinking over. Nothing here can change a search.
 import ./grid { Heading, Square }
+import ./ground { Ground }
+import ./helper
 import ./route { Route }
 import ./scent { Sniff }
 import ./search { Search }
@@ -49,8 +51,30 @@ pub fn Plan.route_for(self, day: Search, role: Role) -> Route {
   route.find(day.terrain, day.team, role, @cursor())
 }
 
+spec fn smells_buried(terrain: Ground, sniff: Sniff, packs: [Square], found: [Square]) -> Bool {
+  any pack in packs {
+    not found.has(pack) and scent.strength(terrain, sniff.air, pack, sniff.nose) > 0
+  }
+}
+
 fn preview_of(day: Search, sniff: Sniff) -> Preview {
+  claim result.sniff == sniff
+
+  // The chance is the share of the placements that fit the clues in which she'd smell a buried
+  // pack.
+  spec fits = helper.fitting(day.terrain, day.clues(), day.pack_count())
+  spec found = day.found()
+  claim helper.is_percentage(
+    result.chance,
+    fits.count(packs => smells_buried(day.terrain, sniff, packs, found)),
+    fits.size,
+  )
+
   smelled = day.squares_in_play().filter(square => sniff.points_from(day.terrain, square) > 0)
+  prove every packs in fits {
+    packs.any(pack => smelled.has(pack)) == smells_buried(day.terrain, sniff, packs, found)
+  }
+
   Preview {
     sniff,
     in_play: smelled.size,

@@ -151,7 +151,16 @@ pub fn Search.found(self) -> List<Square> {
 
 // The squares that may hold a pack that's still buried.
 pub fn Search.squares_in_play(self) -> List<Square> {
+  claim every square: Square {
+    result.has(square)
+      == (not dug_up(@log).has(square)
+        and any packs in helper.fitting(@terrain, clues_in(@log), @packs.size) {
+          packs.has(square)
+        })
+  }
+
   (map, found) = (@map(), @found())
+  proof grid.squares_are_distinct()
   grid.all_squares.filter(square => map.verdict(square) is not :cleared and not found.has(square))
 }
 

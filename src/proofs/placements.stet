@@ -1,5 +1,6 @@
-// Why `count` is exact. `ways` is a slow count that tries each square with and without a pack, and
-// each shortcut that `count` takes has a lemma here to say that it leaves that number as it is.
+// Why `count` and `tally` are exact. `ways` is a slow count that tries each square with and without
+// a pack, and each shortcut that they take has a lemma here to say that it leaves that number
+// alone.
 part of placements
 
 // What's still owed to each equation once there's a pack on `square`.
@@ -64,6 +65,15 @@ spec fn settles(equations: [Equation], owed: [Int], square: Square) -> Bool {
 }
 
 proof fn binomial_of_none(n: Int) { claim binomial(n, 0) == 1 }
+
+proof fn binomial_of_one(n: Int) {
+  claim binomial(n, 1) == max(n, 0)
+
+  if n > 0 {
+    binomial_of_one(n - 1)
+    binomial_of_none(n - 1)
+  }
+}
 
 // The identity that `choose` uses.
 proof fn binomial_step(n: Int, k: Int) {
@@ -364,5 +374,52 @@ proof fn chosen_once(squares: [Square], need: Int, packs: [Square]) {
         .map(listed => listed + [last])
         .count(listed => agree_on(squares, listed, packs))
       <= Int(packs.has(last))
+  }
+}
+
+proof fn in_any_order(
+  squares: [Square],
+  reordered: [Square],
+  need: Int,
+  equations: [Equation],
+  owed: [Int],
+) {
+  require owed.size == equations.size
+  require squares.all_distinct(square => square), reordered.all_distinct(square => square)
+  require every square: Square { squares.has(square) == reordered.has(square) }
+  claim ways(squares, need, equations, owed, none) == ways(reordered, need, equations, owed, none)
+
+  if squares.last() is some(last) {
+    (rest, others) = (squares[..squares.size - 1], reordered.filter(square => square != last))
+    split_on(last, reordered, need, equations, owed, none)
+    in_any_order(rest, others, need, equations, owed)
+    in_any_order(rest, others, need - 1, equations, after_paying(equations, owed, last))
+  } else {
+    prove reordered.size == 0 or squares.has(reordered[0])
+  }
+}
+
+spec fn are_all_within(equations: [Equation], limits: [Int], squares: [Square]) -> Bool {
+  limits.size == equations.size
+    and (every limit in limits { limit >= 0 })
+    and every square in squares { stays_within(equations, limits, square) }
+}
+
+// There's no way if a debt is more than `need` of the heaviest squares would pay.
+proof fn out_of_reach(
+  limits: [Int],
+  squares: [Square],
+  need: Int,
+  equations: [Equation],
+  owed: [Int],
+) {
+  require owed.size == equations.size, are_all_within(equations, limits, squares)
+  require any i in 0..owed.size { owed[i] < 0 or owed[i] > need * limits[i] }
+  claim ways(squares, need, equations, owed, none) == 0
+
+  if squares.last() is some(last) {
+    rest = squares[..squares.size - 1]
+    out_of_reach(limits, rest, need, equations, owed)
+    out_of_reach(limits, rest, need - 1, equations, after_paying(equations, owed, last))
   }
 }
