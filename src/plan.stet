@@ -51,6 +51,19 @@ pub fn Plan.route_for(self, day: Search, role: Role) -> Route {
   route.find(day.terrain, day.team, role, @cursor())
 }
 
+// Plans are the same wherever the packs are, and whatever the winds after the forecast.
+pub proof fn gives_nothing_away(a: Search, b: Search, open: Plan, role: Role) {
+  require search.look_alike(a, b), a.team == b.team
+
+  spec sniff = open.preview.sniff
+  claim if preview_of(a, sniff) returns one and preview_of(b, sniff) returns other { one == other }
+  claim if open.route_for(a, role) returns one and open.route_for(b, role) returns other {
+    one == other
+  }
+
+  search.gives_nothing_away(a, b)
+}
+
 spec fn smells_buried(terrain: Ground, sniff: Sniff, packs: [Square], found: [Square]) -> Bool {
   any pack in packs {
     not found.has(pack) and scent.strength(terrain, sniff.air, pack, sniff.nose) > 0

@@ -37,10 +37,21 @@ pub fn Play.shown_sniff(self) -> Sniff {
 
 fn Play.here(self) -> Square { @day.team.member(@selected).square }
 
-pub fn Play.open_plan(edit self) { @plan = Plan(@day, @goals[Int(@selected)] else @here()) }
+pub fn Play.open_plan(edit self) {
+  claim identical(self, Play { ..old self, plan: @plan })
+
+  @plan = Plan(@day, @goals[Int(@selected)] else @here())
+}
 
 // Closes the plan, and walks its route as far as this turn's effort allows.
 pub fn Play.follow_plan(edit self) {
+  // It never ends the turn or takes a clue, and nobody else moves or pays.
+  claim @day.turn == (old @day).turn and @day.log == (old @day).log
+  claim @day.outcome() == (old @day).outcome()
+  claim every other: Role {
+    other == @selected or @day.team.member(other) == (old @day).team.member(other)
+  }
+
   open = @plan.take() else panic("no plan is open")
   @goals[Int(@selected)] = none
   for step in open.route_for(@day, @selected).steps {

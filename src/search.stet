@@ -197,19 +197,29 @@ pub fn Search.revealed_packs(self) -> List<Square>? {
   if @outcome() is none { none } else { @packs }
 }
 
+// Whether `a` is still going on, and `b` has the same ground, clues and winds up to the forecast.
+pub spec fn look_alike(a: Search, b: Search) -> Bool {
+  a.terrain == b.terrain
+    and a.packs.size == b.packs.size
+    and a.winds.size == b.winds.size
+    and a.turn == b.turn
+    and a.is_dark == b.is_dark
+    and (every turn in 0..min(a.turn + 2, a.winds.size) { a.winds[turn] == b.winds[turn] })
+    and clues_in(a.log) == clues_in(b.log)
+    and a.outcome() is none
+}
+
 // While the day goes on, what the other modules can ask of a search depends on the clues, and not
 // on where the packs are or on any wind after the forecast. A new way to ask belongs in this list.
 pub proof fn gives_nothing_away(a: Search, b: Search) {
-  require a.terrain == b.terrain, a.packs.size == b.packs.size, a.winds.size == b.winds.size
-  require a.turn == b.turn, a.is_dark == b.is_dark
-  require every turn in 0..min(a.turn + 2, a.winds.size) { a.winds[turn] == b.winds[turn] }
-  require clues_in(a.log) == clues_in(b.log)
-  require a.outcome() is none
+  require look_alike(a, b)
 
   claim b.outcome() is none and a.revealed_packs() is none and b.revealed_packs() is none
   claim a.pack_count() == b.pack_count() and a.turn_count() == b.turn_count()
   claim a.wind() == b.wind() and a.forecast() == b.forecast()
-  claim a.found() == b.found()
+  claim a.found() == b.found() and a.clues() == b.clues()
+  claim every sniff: Sniff { a.has_taken(sniff) == b.has_taken(sniff) }
+  claim if a.squares_in_play() returns one and b.squares_in_play() returns other { one == other }
   claim if a.map() returns one and b.map() returns other { one == other }
   claim every count in 0..=a.log.size {
     if a.map_after(count) returns one and b.map_after(count) returns other { one == other }
