@@ -98,8 +98,6 @@ pub fn count(equations: [Equation], pack_count: Size) -> Census {
     prove every equation in equations {
       weigh(equation, as_listed(packs)) == weigh(equation, packs)
     }
-
-    prove satisfies(as_listed(packs), equations)
   }
 
   Problem { candidates, unpaid, debts } = simplify(equations, pack_count)

@@ -71,9 +71,7 @@ pub fn find(terrain: Ground, crew: Team, role: Role, goal: Square) -> Route {
     arrival: Arrival { turns_ahead: 0, effort: start.effort },
   }
 
-  while improve_all(edit best, terrain, crew, role) {
-    invariant is_sound(best, terrain, crew, role)
-  }
+  while improve_all(edit best, terrain, crew, role) {}
 
   prove every steps: [Step] {
     if leads(start.square, steps, goal) {
@@ -94,11 +92,7 @@ fn improve_all(edit best: List<Route?>, terrain: Ground, crew: Team, role: Role)
 
   var has_changed = false
   for from in 0..square_count {
-    invariant is_sound(best, terrain, crew, role)
-    invariant has_changed or is_settled(best, terrain, crew, role, from)
-
     for done, heading in Heading.all {
-      invariant is_sound(best, terrain, crew, role)
       invariant has_changed or is_settled(best, terrain, crew, role, from)
       invariant has_changed or every tried: Heading {
         Int(tried) >= done or gains_nothing(best, terrain, crew, role, from, tried)

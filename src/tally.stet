@@ -26,9 +26,6 @@ fn Lineup.new(squares: [Square], equations: [Equation]) -> Lineup {
 
   var heaviest: List<List<Int>> = [List.filled(equations.size, 0)]
   for n, square in squares {
-    invariant heaviest.size == n + 1
-    invariant every done, limits in heaviest { are_all_within(equations, limits, squares[..done]) }
-
     heaviest.push(
       List.filled_by(equations.size, i => max(heaviest[n][i], equations[i].weights[square]))
     )

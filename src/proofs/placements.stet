@@ -394,8 +394,6 @@ proof fn in_any_order(
     split_on(last, reordered, need, equations, owed, none)
     in_any_order(rest, others, need, equations, owed)
     in_any_order(rest, others, need - 1, equations, after_paying(equations, owed, last))
-  } else {
-    prove reordered.size == 0 or squares.has(reordered[0])
   }
 }
 

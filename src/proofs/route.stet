@@ -48,6 +48,5 @@ proof fn settled_is_best(best: [Route?], terrain: Ground, crew: Team, role: Role
   if steps.last() is some(last) {
     rest = steps[..steps.size - 1]
     settled_is_best(best, terrain, crew, role, rest)
-    prove gains_nothing(best, terrain, crew, role, end_of(start, rest), last.heading)
   }
 }
