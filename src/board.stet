@@ -149,9 +149,11 @@ fn cells_of(terrain: Ground, square: Square, tile: Tile) -> Cells {
   }
 
   if tile.has_cursor {
-    if cells[0].shows_ground() { write(edit cells, 0, "(", inked(:plain, background)) }
-    if cells[2].shows_ground() { write(edit cells, 2, ")", inked(:plain, background)) }
-    for edit cell in cells { cell.style.reverse = true }
+    if cells[0].shows_ground() { cells[0].char = '(' }
+    if cells[2].shows_ground() { cells[2].char = ')' }
+    for edit cell in cells {
+      cell.style = Style { ..inked(:plain, background), bold: true, reverse: true }
+    }
   }
 
   for edit cell in cells { cell.style.underline = tile.is_lit }

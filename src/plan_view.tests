@@ -34,6 +34,13 @@ test "the quickest route is marked beside the helper's signs" {
   ) == ["↑•", "↑•", "→•", "(•"]
 }
 
+test "the cursor is the same dark block on a badge as on the snow" {
+  (keys, text) = each(("p", "Dab"), ("lp", "[D]"), ("pl", "(•)"))
+  expect on_field_7(keys)
+    .runs()[14]
+    .any(run => run.text == text and run.style.reverse and run.style.color == :numbered(16))
+}
+
 test "a route uses the handlers' trail" {
   expect text_after("phhhh").contains(each("E12 is at", "The route costs 5."))
   expect text_after("2hhh1phhhh").contains("The route costs 4.")
