@@ -84,8 +84,21 @@ The orders:
 - Until then the search doesn't tell where the packs are. Two searches that differ only in where
   their packs are, and in the winds beyond the forecast, have the same maps and finds.
 
-These proofs stop at src/search.stet and src/course.stet. They don't cover the keys or the screen,
-and they're about calls that finish: they don't rule out a crash, or say how long a count takes.
+The plans:
+- The route leads to the cursor, at the cost and the time that it says. No other arrives sooner, or as
+  soon with more effort left. That's over the snow as it lies, with each step taken as soon as it can
+  be paid for. That walking it by hand takes the same time is only tested.
+- The chance of scent, for a square and a wind, is the share of the placements that fit the clues in
+  which the dog would smell a pack that's still buried, rounded down. That the plan asks about the
+  right square and wind is only tested.
+- The route and the dog's preview are the same in two searches that differ only in where their packs
+  are, and in the winds beyond the forecast.
+- Opening a plan changes nothing else, and moving its cursor or switching its wind can only read the
+  search.
+- Walking a plan never ends the turn or adds a clue, and nobody else moves or pays.
+
+These proofs don't cover the keys or the screen, and they're about calls that finish: they don't rule
+out a crash, or say how long a count takes.
 
 ## What's only tested
 
@@ -95,12 +108,16 @@ and they're about calls that finish: they don't rule out a crash, or say how lon
   is also what checks the prices of the orders, and which square a step leads to.
 - That the screen gives nothing away, even in the reason for a refusal. Those days are played again
   with other packs that fit the same clues, and other winds beyond the forecast, and every frame has
-  to be the same.
+  to be the same, with a plan open too.
+- That Enter does just what the marked steps would do by hand. Plans are opened all through those
+  days, and their routes, clues, squares in play, chances and warnings are compared with the plain
+  version. Remembering a goal is tested by examples.
 - The shapes of plumes, and how much slopes and hollows change them.
 - That every square is as likely to get a pack, which is what makes the helper's share a true chance.
 - That a field number always gives the same day, and that a simple player can win most days.
 - That the helper keeps up with the keys. The hardest clues, which are strong readings with five
-  packs, have to be counted within about a third of a second's work.
+  packs, have to be counted within about a third of a second's work. After them, a plan's cursor has
+  to move within a thirtieth.
 - The menu, the help, quitting, and putting the terminal back.
 
 The helper's counts are also compared with a tally that's made another way, on the whole field, for
