@@ -1,7 +1,13 @@
 # Notes
 
 ## Open questions about the spec
-None.
+The ticket for `u` doesn't say which steps can't be taken back. In these three cases a refund would
+let the team do more than its effort pays for, against rule 5, so `u` is refused. Is that as wanted?
+- The member has sniffed, probed or dug since. Otherwise the dog could walk out 7, sniff, and have
+  both the reading and the 7 back.
+- The step trod powder firm, and someone else has stepped onto that square since, for 1. Otherwise
+  Ana could break a trail for the others for nothing. Once they take their steps back, she can too.
+- The turn has ended. Otherwise last turn's effort would be carried over.
 
 ## Rules that must always hold
 1. The packs never move.
@@ -18,11 +24,16 @@ None.
    those steps would do by hand.
 10. A plan gives nothing away. It follows from the ground, the team, my clues, the wind and the
     forecast alone.
+11. A step and then `u` leaves everyone's square and effort, and the snow, exactly as they were
+    before the step.
+12. `u` never changes another member's square or effort.
 
 ## Other rules
 - A square holds one pack at most. Any square may, even the one where the team starts.
 - Team members may share a square, and act in any order. Unused effort isn't carried over.
-- Snow that a handler has walked on costs 1 from then on, for everyone. The dog leaves no trail.
+- Snow that a handler has walked on costs 1 from then on, for everyone, unless that step is taken
+  back. The dog leaves no trail.
+- Someone else's sniff, probe or dig doesn't stop a member from taking back a step.
 - How deep the snow is has no effect on scent, and nor has the ground between a pack and the dog.
 - A dug-up pack keeps smelling, and the game says how much of a reading comes from such packs.
 - Each pack's share of a reading is rounded down to whole points before the shares are added.
@@ -35,7 +46,8 @@ None.
 - A route spends effort on walking alone, and waits for a new turn only when its next step costs more
   than is left. If night falls first, it's the route that would be best if the turns went on.
 - A member who stops short keeps that goal until they step on it, even by hand or in passing, or
-  until Enter gives them another. Enter on their own square drops it.
+  until Enter gives them another. Enter on their own square drops it. Going back onto a goal with
+  `u` doesn't reach it, and taking back the step that reached one doesn't bring it back.
 - The member and the map that were chosen in a plan stay chosen when it closes.
 - The dog's preview uses the wind that the plan names, whichever turn she'd arrive in. Its chance of
   scent leaves out dug-up packs, but counts one that a probe has only struck.
