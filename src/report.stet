@@ -123,5 +123,11 @@ pub fn refusal(reason: Refusal, role: Role) -> Text {
     :dog_cannot_do_that => "The dog would love to, but that's a job for Ana or Ben."
     :already_known => "That would tell you nothing new here."
     :day_is_over => "The day is over."
+    :no_step_this_turn => "{role.title} has no step to take back in this turn."
+    :has_worked_since => {
+      work = if role == :dog { "sniffed" } else { "probed or dug" }
+      "{role.title} has {work} since that step, so it can't be taken back."
+    }
+    :trail_was_used(follower) => "{role.title} can't take that step back: {follower.title} has since used the snow that it trod firm."
   }
 }

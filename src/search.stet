@@ -54,8 +54,8 @@ pub type Search {
   }
   // So the wind only shifts between turns.
   claim every method except [end_turn] { @turn == old @turn and @is_dark == old @is_dark }
-  // Only the four orders move the team or change its effort, and each says how.
-  claim every method except [step, sniff, check, end_turn] { @team == old @team }
+  // Only the five orders move the team or change its effort, and each says how.
+  claim every method except [step, take_back, sniff, check, end_turn] { @team == old @team }
   // Only a sniff, a probe or a dig gives a clue.
   claim every method except [sniff, check, record] { @log == old @log }
 
@@ -239,6 +239,11 @@ pub fn Search.step(edit self, role: Role, heading: Heading) {
 
   @refuse_if_over()
   @team.step(role, heading, @terrain)
+}
+
+pub fn Search.take_back(edit self, role: Role) {
+  @refuse_if_over()
+  @team.take_back(role)
 }
 
 // The dog takes a reading where it stands.

@@ -73,5 +73,22 @@ test "after the last turn, the packs are shown and nobody works on" {
   expect day.outcome() == :out_of_time and day.revealed_packs() == [1, 3]
   expect day.sniff() fails :day_is_over
   expect day.step(:ana, :east) fails :day_is_over
+  expect day.take_back(:ana) fails :day_is_over
   expect day.check(:ana, :probe) fails :day_is_over
+}
+
+test "the walk to a clue can't be taken back, but another member's can" {
+  var day = short_day()
+  for role in Role.all { day.step(role, :east) }
+  worker = each(Role.all)
+  if worker == :dog { day.sniff() } else { day.check(worker, each(Tool.all)) }
+  for other in Role.all.filter(role => role != worker) { day.take_back(other) }
+  expect day.take_back(worker) fails :has_worked_since
+}
+
+test "last turn's steps can't be taken back" {
+  var day = short_day()
+  day.step(:ana, :east)
+  day.end_turn()
+  expect day.take_back(:ana) fails :no_step_this_turn
 }

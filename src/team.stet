@@ -1,4 +1,4 @@
-// The dog and the two handlers: where they stand, and how much effort they have left this turn.
+// The dog and the two handlers: where they stand, and this turn's steps and the effort that's left.
 import ./grid { Heading, Square, square_count }
 import ./ground { Ground, Snow }
 
@@ -11,6 +11,11 @@ pub table Role | stamina: Size | title: Str | letter: Str {
 
 pub data Member { square: Square, effort: Size }
 
+// A step that has been paid for. `snow` is how `onto` lay just before it.
+pub data Footstep { role: Role, from: Square, onto: Square, snow: Snow, led_to_work: Bool = false }
+
+fn Footstep.broke_trail(self) -> Bool { @role != :dog and @snow != :firm }
+
 // Why an order can't be carried out.
 pub type Refusal =
   | too_tired(needed: Size)
@@ -18,8 +23,16 @@ pub type Refusal =
   | dog_cannot_do_that
   | already_known
   | day_is_over
+  | no_step_this_turn
+  | has_worked_since
+  | trail_was_used(follower: Role)
 
-pub type Team { members: [Member; 3], trail: [Bool; square_count] }
+pub type Team {
+  members: [Member; 3],
+  trail: [Bool; square_count],
+  // This turn's steps, oldest first, without those that were taken back.
+  footsteps: List<Footstep> = [],
+}
   // Nobody ever has more than one turn's effort.
   claim every role: Role { @members[Int(role)].effort <= role.stamina }
 
@@ -97,20 +110,50 @@ pub fn Team.step(edit self, role: Role, heading: Heading, terrain: Ground) {
   claim if fails { identical(self, old self) }
   claim if succeeds { @has_stepped(old self, role, heading, terrain) }
 
-  next = grid.neighbor(@member(role).square, heading) else fail Refusal.off_the_field
-  @spend(role, @snow_at(terrain, next).effort)
-  @members[Int(role)].square = next
-  if role != :dog { @trail[next] = true }
+  from = @member(role).square
+  onto = grid.neighbor(from, heading) else fail Refusal.off_the_field
+  taken = Footstep { role, from, onto, snow: @snow_at(terrain, onto) }
+  @members[Int(role)].pay(taken.snow.effort)
+  @members[Int(role)].square = onto
+  if taken.broke_trail() { @trail[onto] = true }
+  @footsteps.push(taken)
 }
 
+// Undoes a member's last step, unless something that was done since depends on it.
+pub fn Team.take_back(edit self, role: Role) {
+  at = @footsteps.find_last_where(step => step.role == role) else fail Refusal.no_step_this_turn
+  last = @footsteps[at]
+  if last.led_to_work { fail Refusal.has_worked_since }
+  if last.broke_trail() {
+    if @footsteps[at + 1..].last_where(step => step.onto == last.onto) is some(later) {
+      fail Refusal.trail_was_used(later.role)
+    }
+
+    @trail[last.onto] = false
+  }
+
+  @members[Int(role)] = Member {
+    square: last.from,
+    effort: @member(role).effort + last.snow.effort,
+  }
+
+  _ = @footsteps.remove(at)
+}
+
+// Pays for work where a member stands. The steps that got them there can't be taken back after it.
 pub fn Team.spend(edit self, role: Role, effort: Size) {
   claim fails == (effort > (old self).member(role).effort)
   claim if fails { identical(self, old self) }
   claim if succeeds { @has_spent(old self, role, effort) }
 
-  edit member = @members[Int(role)]
-  if effort > member.effort { fail Refusal.too_tired(effort) }
-  member.effort -= effort
+  @members[Int(role)].pay(effort)
+  @footsteps =
+    @footsteps.map(step => Footstep { ..step, led_to_work: step.led_to_work or step.role == role })
+}
+
+fn Member.pay(edit self, effort: Size) {
+  if effort > @effort { fail Refusal.too_tired(effort) }
+  @effort -= effort
 }
 
 // Gives everyone a new turn's effort. What they didn't use isn't carried over.
@@ -118,4 +161,5 @@ pub fn Team.rest(edit self) {
   claim @has_rested(old self)
 
   for role in Role.all { @members[Int(role)].effort = role.stamina }
+  @footsteps.clear()
 }
