@@ -9,6 +9,7 @@ import ./team { Role }
 
 pub type Order =
   | step(Heading)
+  | take_back
   // The dog sniffs, or a handler probes.
   | sense
   | dig
@@ -74,6 +75,11 @@ fn Play.carry_out(edit self, order: Order) -> Text {
       @day.step(@selected, heading)
       if @goals[Int(@selected)] == @here() { @goals[Int(@selected)] = none }
       ""
+    }
+    :take_back => {
+      before = @day.team.member(@selected)
+      @day.take_back(@selected)
+      report.taken_back(@selected, before, @day.team.member(@selected))
     }
     :sense => {
       if @selected == :dog { @day.sniff() } else { @day.check(@selected, :probe) }

@@ -33,6 +33,7 @@ pub fn show(edit state: Play) {
 
 fn handle_keys(edit state: Play) {
   if pressed_heading() is some(heading) { state.give(:step(heading)) }
+  if ui.is_pressed(:char('u')) { state.give(:take_back) }
   if ui.is_pressed(:char(' ')) { state.give(:sense) }
   if ui.is_pressed(:char('d')) { state.give(:dig) }
   if ui.is_pressed(:char('e')) { state.give(:end_turn) }

@@ -5,7 +5,7 @@ import ./plan { Plan, Preview }
 import ./route { Route }
 import ./scent
 import ./search { Entry, Search }
-import ./team { Refusal, Role }
+import ./team { Member, Refusal, Role }
 
 // What was done and what it found, in a sentence.
 pub fn finding(entry: Entry) -> Text {
@@ -113,6 +113,11 @@ pub fn prospect(open: Plan) -> Text {
 pub fn stopped_short(day: Search, role: Role, goal: Square) -> Text {
   "{role.title} stops at {grid.name(day.team.member(role).square)}, too tired to go on to {grid.name(goal)}."
     + if day.forecast() is none { "" } else { " Next turn, p plans the rest." }
+}
+
+pub fn taken_back(role: Role, before: Member, after: Member) -> Text {
+  refund = after.effort - before.effort
+  "{role.title} takes back a step, returns to {grid.name(after.square)} and gets {refund} effort back."
 }
 
 pub fn refusal(reason: Refusal, role: Role) -> Text {
