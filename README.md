@@ -19,6 +19,7 @@ give the same day, so you can pass a good one on.
 | Key | What it does |
 |-|-|
 | Arrows or `hjkl` | Walk. A step costs 1 effort, or 2 into powder `~` and 3 into deep powder `≈` |
+| `u` | Take back the selected member's last step, for free |
 | Tab or `1` `2` `3` | Choose the dog (10 effort a turn), Ana or Ben (6 each) |
 | Space | The dog sniffs (3), or a handler probes their own square (1) |
 | `d` | A handler digs (4) |
@@ -30,6 +31,15 @@ give the same day, so you can pass a good one on.
 The dog can smell the yellow, underlined squares. On the helper map, a blank square is cleared, `•` may hold a
 pack, a digit is the chance in ten, and `!` is certain. Handlers are slow, so start them walking early.
 Without color there's no shading, so use the heights map.
+
+### Taking back a step
+
+`u` returns the selected member to the square that they came from, with the effort that they paid. Powder
+that the step trod firm is as deep as before. Press it again for the step before that, even if Enter
+walked them. There's no redo.
+
+A step can go back until the turn ends, or that member sniffs, probes or digs. If it trod powder firm
+and someone else has stepped there since, they have to take their steps back first.
 
 ### Planning a move
 

@@ -14,6 +14,11 @@ const topics: List<(Text, Text)> = [
       + "snow stays firm for everyone.",
   ),
   (
+    "Undo",
+    "u takes back a member's last step this turn, with its effort, unless they've sniffed, probed "
+      + "or dug since, or someone used its trail.",
+  ),
+  (
     "Scent",
     "It drifts downwind in a plume: short and wide in a light wind, long and narrow in a "
       + "strong one. It's stronger downhill and weaker uphill. A hollow doubles it, and gathers "
@@ -44,7 +49,7 @@ const topics: List<(Text, Text)> = [
 ]
 
 pub fn show() {
-  ui.column(height: :fill, padding: (1, 1), () => {
+  ui.column(height: :fill, padding: (1, 0), () => {
     for (title, body) in topics {
       ui.row(() => {
         ui.label(title, style: Style { bold: true }, width: :fixed(10))

@@ -74,7 +74,7 @@ fn show_keys(selected: Role) {
     "Space probe ({search.probe_effort} effort)   d dig ({search.dig_effort} effort)"
   }
 
-  ui.label("Arrows walk   {work}", style: muted)
+  ui.label("Arrows walk   u take back a step   {work}", style: muted)
   ui.label("Tab or 1-3 who   p plan   e end turn   m map   ? help   q quit", style: muted)
 }
 

@@ -60,6 +60,7 @@ fn expect_labels(frame: Frame, model: Referee) {
     "probe (1 effort)   d dig (4 effort)"
   }
 
+  expect lines[22].starts_with("Arrows walk   u take back a step   Space ")
   expect lines[22].trim_end().ends_with(prices)
 }
 

@@ -115,6 +115,8 @@ test "the help fits on the screen, and the search waits behind it" {
   expect screen_after("?").contains(
     each(
       "Dig up every pack",
+      "u takes back a member's last step",
+      "someone used its trail.",
       "in ten do.",
       "p or Esc closes it.",
       "strike or find.",

@@ -38,6 +38,9 @@ fn main() {
   terminal.add("p\x1b[D\r".bytes)
   wait_for(terminal, edit screen, "Dog is on H12")
 
+  terminal.add("u".bytes)
+  wait_for(terminal, edit screen, "Dog takes back a step, returns to I12")
+
   // A whole day on the largest course, with a step and a sniff in each turn.
   terminal.add("k e".repeat(12).bytes)
   wait_for(terminal, edit screen, "Night falls, with 0 of 5 found.")
