@@ -1,4 +1,5 @@
 // Plays whole days by the keys, and after each key compares the screen with the referee's account.
+import random
 import extra/tui { Frame }
 import ./app { App }
 import ./course { Course }
@@ -18,6 +19,36 @@ test "after every key of a day, the screen shows what the rules say" {
     if model.is_over() { break }
     expect_screen(frame, model)
     if model.notes.size > before.notes.size { expect_news(frame, before, model) }
+    if key == 'u' { expect_news_of_u(frame, before, model) }
+  }
+}
+
+// In a whole day the team spreads out, and they seldom cross each other's fresh trails.
+test "as the team crowds through a drift, u leaves what the turn would be without that step" {
+  set_time_limit(120s)
+  var start = Referee(:exam, 7), gathered = Game(App { course: :exam, field: 7 })
+  to_g12 = "hh2hh3hhe"
+  _ = gathered.press("\r{to_g12}")
+  for key in to_g12.chars { start.press(key) }
+
+  keys = "hhhjkkkluuuuu112233 ".char_list()
+  var rng = random.new(7), news = Set<Text>()
+  for _ in 0..40 {
+    var model = copy start, game = copy gathered
+    for _ in 0..40 {
+      (key, before) = (keys[rng.below(keys.size)], copy model)
+      model.press(key)
+      frame = game.press("{key}")
+      expect_screen(frame, model)
+      if key == 'u' { expect_news_of_u(frame, before, model) }
+      news.add(frame.text().lines()[20])
+    }
+  }
+
+  for words in [
+    "gets 2", "gets 3", "no step", "sniffed", "probed", "Dog has since", "Ben has since",
+  ] {
+    expect news.any(line => line.contains(words))
   }
 }
 
@@ -138,4 +169,12 @@ fn expect_news(frame: Frame, before: Referee, model: Referee) {
     expect message.contains("accounts for") == (known > 0)
     expect known == 0 or message.contains("accounts for {known}.")
   }
+}
+
+fn expect_news_of_u(frame: Frame, before: Referee, model: Referee) {
+  refund = model.efforts[Int(model.selected)] - before.efforts[Int(model.selected)]
+  message = frame.text().lines()[20]
+  expect message.starts_with("{model.selected.title} takes back a step") == (refund > 0)
+  expect refund == 0
+    or message.ends_with("{grid.name(model.here())} and gets {refund} effort back.")
 }

@@ -14,12 +14,18 @@ const stamina = [10, 6, 6]
 
 pub data Note { turn: Int, role: Role, clue: Clue, map: HelperMap }
 
+// Effort that was paid for a step onto `square`, or for work there.
+pub data Payment { role: Role, square: Square, effort: Int, is_step: Bool }
+
 pub data Referee {
   terrain: Ground,
   packs: List<Square>,
   winds: List<Wind>,
   squares: [Square; 3],
   trodden: Set<Square>,
+  // Those two as they were when this turn began, and all that has been paid for since.
+  turn_start: ([Square; 3], Set<Square>),
+  payments: List<Payment> = [],
   map: HelperMap,
   efforts: [Int; 3] = stamina,
   turn: Int = 0,
@@ -40,7 +46,16 @@ pub fn Referee.new(course: Course, field: u32) -> Referee {
 
   packs = day.revealed_packs() else panic("the day is over")
   map = helper.survey(day.terrain, [], packs.size)
-  Referee { terrain: day.terrain, packs, winds, squares: [start; 3], trodden: Set.of([start]), map }
+  (squares, trodden) = ([start; 3], Set.of([start]))
+  Referee {
+    terrain: day.terrain,
+    packs,
+    winds,
+    squares,
+    trodden,
+    turn_start: (squares, trodden),
+    map,
+  }
 }
 
 pub fn Referee.clues(self) -> List<Clue> { @notes.map(note => note.clue) }
@@ -95,7 +110,11 @@ pub fn Referee.press(edit self, key: Char) {
     'l' => @walk(1, 0)
     ' ' => if @selected == :dog { @sniff() } else { @check(:probe, 1) }
     'd' => if @selected != :dog { @check(:shovel, 4) }
-    'e' => (@turn, @efforts, @selected) = (@turn + 1, stamina, :dog)
+    'u' => @take_back()
+    'e' => {
+      (@turn, @efforts, @selected) = (@turn + 1, stamina, :dog)
+      (@turn_start, @payments) = ((@squares, @trodden), [])
+    }
     'm' => @layer = (@layer + 1) % 4
     '1' => @selected = :dog
     '2' => @selected = :ana
@@ -107,10 +126,28 @@ pub fn Referee.press(edit self, key: Char) {
 fn Referee.walk(edit self, east: Int, south: Int) {
   (x, y) = (@here() % 16 + east, @here() / 16 + south)
   if not (0 <= x < 16 and 0 <= y < 12) { return }
-  next = Square(16 * y + x)
-  if not @pays(@price_of(next)) { return }
+  @step_onto(Square(16 * y + x))
+}
+
+fn Referee.step_onto(edit self, next: Square) {
+  if not @pays(@price_of(next), onto: next) { return }
   @squares[Int(@selected)] = next
   if @selected != :dog { @trodden.add(next) }
+}
+
+// Plays the turn again without the step. That stands only if everything else still happens on the
+// same square and at the same price, so that taking back a step can't gain anything.
+fn Referee.take_back(edit self) {
+  at = @payments.find_last_where(paid => paid.role == @selected and paid.is_step) else return
+  kept = @payments[..at] + @payments[at + 1..]
+  (squares, trodden) = @turn_start
+  var again = Referee { ..self, squares, trodden, efforts: stamina, payments: [] }
+  for paid in kept {
+    again.selected = paid.role
+    if paid.is_step { again.step_onto(paid.square) } else { _ = again.pays(paid.effort) }
+  }
+
+  if again.payments == kept { self = Referee { ..again, selected: @selected } }
 }
 
 fn Referee.sniff(edit self) {
@@ -124,9 +161,16 @@ fn Referee.check(edit self, tool: Tool, effort: Int) {
   if is_new and @pays(effort) { @note(:check(@here(), tool, @packs.has(@here()))) }
 }
 
-fn Referee.pays(edit self, effort: Int) -> Bool {
+fn Referee.pays(edit self, effort: Int, onto: Square? = none) -> Bool {
   if effort > @efforts[Int(@selected)] { return false }
   @efforts[Int(@selected)] -= effort
+  @payments.push(Payment {
+    role: @selected,
+    square: onto else @here(),
+    effort,
+    is_step: onto is not none,
+  })
+
   true
 }
 
@@ -164,6 +208,7 @@ fn Referee.pick_key(self, edit rng: Rng) -> Char {
     if south < 0 { "k" } else { "j" }
   }
 
+  if rng.chance(0.05) { return 'u' }
   if rng.chance(0.02) { 'd' } else { Char(options[rng.below(options.size)]) }
 }
 

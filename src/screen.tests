@@ -57,9 +57,9 @@ pub fn looks(frame: Frame) -> List<Look> {
   })
 }
 
-// The lines to the right of the field.
+// The lines to the right of the field, and of the key that a plan has below it.
 pub fn side_lines(frame: Frame) -> List<Text> {
-  frame.text().lines()[field_top - 1..field_top + 12].map(line => {
+  frame.text().lines()[field_top - 1..field_top + 13].map(line => {
     line.char_list()[min(side_left, line.char_count())..].map(char => "{char}").join("").trim()
   })
 }
