@@ -66,6 +66,11 @@ pub fn Play.follow_plan(edit self) {
 
 // Has the selected member carry out an order, and says what came of it.
 pub fn Play.give(edit self, order: Order) {
+  // Taking back a step leaves the selected member, the map and the goals alone.
+  claim if order == :take_back {
+    identical(self, Play { ..old self, day: @day, message: @message })
+  }
+
   @message = @carry_out(order) catch reason { report.refusal(reason, @selected) }
 }
 

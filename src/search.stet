@@ -48,6 +48,8 @@ pub type Search {
   claim every entry in @log {
     every pack in @packs { entry.map.verdict(pack) is not :cleared }
   }
+  // Taking back a step never leaves anyone with a cheap walk through powder.
+  claim @team.has_paid_its_way(@terrain) and @team.has_true_footsteps(@terrain)
   // The packs never move, and nor does the ground or any turn's wind change.
   claim every method {
     @packs == old @packs and @terrain == old @terrain and @winds == old @winds
@@ -242,8 +244,23 @@ pub fn Search.step(edit self, role: Role, heading: Heading) {
 }
 
 pub fn Search.take_back(edit self, role: Role) {
+  claim succeeds == ((old self).outcome() is none and (old @team).can_take_back(role))
+  claim if fails { identical(self, old self) }
+  claim if succeeds { @team.has_taken_back(old @team, role, @terrain) }
+
   @refuse_if_over()
   @team.take_back(role)
+}
+
+// Any step can be taken back at once, and that leaves the whole search as it was. This is only here
+// for its claim, since a lemma can't give orders.
+pub fn can_undo_any_step(day: Search, role: Role, heading: Heading) -> Bool {
+  claim succeeds and result
+
+  var tried = copy day
+  tried.step(role, heading) catch _ { return true }
+  tried.take_back(role)
+  tried == day
 }
 
 // The dog takes a reading where it stands.

@@ -35,19 +35,57 @@ pub type Team {
 }
   // Nobody ever has more than one turn's effort.
   claim every role: Role { @members[Int(role)].effort <= role.stamina }
+  // Nor would they if they took back all of their steps.
+  claim every role: Role {
+    @members[Int(role)].effort + walking_effort(@footsteps, role) <= role.stamina
+  }
 
-// Whether this is `before` with that much less effort for `role`, and no other change.
+spec fn walking_effort(steps: [Footstep], role: Role) -> Int {
+  steps.sum(step => if step.role == role { step.snow.effort } else { 0 })
+}
+
+// Whether no step that stands cost less than its square would now, and a handler's have left theirs
+// firm. So nobody has had the use of a trail that was then taken back.
+pub spec fn Team.has_paid_its_way(self, terrain: Ground) -> Bool {
+  every step in @footsteps {
+    @snow_at(terrain, step.onto).effort <= step.snow.effort
+      and if step.role != :dog { @snow_at(terrain, step.onto) == :firm }
+  }
+}
+
+// Whether each step that met powder met it as the day began, with only the dog there before it.
+pub spec fn Team.has_true_footsteps(self, terrain: Ground) -> Bool {
+  every at, step in @footsteps {
+    if step.snow != :firm {
+      step.snow == terrain.snow[step.onto] and every earlier in 0..at {
+        if @footsteps[earlier].onto == step.onto {
+          @footsteps[earlier].role == :dog and @footsteps[earlier].snow == step.snow
+        }
+      }
+    }
+  }
+}
+
+// Whether this is `before` with that much less effort for `role`, whose steps have now led to work,
+// and no other change.
 pub spec fn Team.has_spent(self, before: Team, role: Role, effort: Int) -> Bool {
-  @trail == before.trail and every other: Role {
+  steps = before.footsteps.map(step => if step.role == role {
+    Footstep { ..step, led_to_work: true }
+  } else {
+    step
+  })
+
+  @trail == before.trail and @footsteps == steps and every other: Role {
     @member(other).square == before.member(other).square
       and @member(other).effort
         == before.member(other).effort - if other == role { effort } else { 0 }
   }
 }
 
-// Whether everyone is where they were in `before`, with a whole turn's effort.
+// Whether everyone is where they were in `before`, with a whole turn's effort and no step to take
+// back.
 pub spec fn Team.has_rested(self, before: Team) -> Bool {
-  @trail == before.trail and every role: Role {
+  @trail == before.trail and @footsteps.is_empty() and every role: Role {
     @member(role) == Member { square: before.member(role).square, effort: role.stamina }
   }
 }
@@ -67,7 +105,15 @@ pub spec fn Team.has_stepped(
   terrain: Ground,
 ) -> Bool {
   Member { square: next, effort } = @member(role)
+  taken = Footstep {
+    role,
+    from: before.member(role).square,
+    onto: next,
+    snow: before.snow_at(terrain, next),
+  }
+
   grid.neighbor(before.member(role).square, heading) == next
+    and @footsteps == before.footsteps + [taken]
     and effort == before.member(role).effort - before.snow_at(terrain, next).effort
     and (every other: Role { other == role or @member(other) == before.member(other) })
     and every square: Square {
@@ -76,7 +122,35 @@ pub spec fn Team.has_stepped(
     }
 }
 
+// The position of a member's last step in this turn.
+spec fn Team.last_step(self, role: Role) -> Int? {
+  @footsteps.find_last_where(step => step.role == role)
+}
+
+pub spec fn Team.can_take_back(self, role: Role) -> Bool {
+  at = @last_step(role) else return false
+  last = @footsteps[at]
+  was_followed = any later in at + 1..@footsteps.size { @footsteps[later].onto == last.onto }
+  not last.led_to_work and (role == :dog or last.snow == :firm or not was_followed)
+}
+
+// Whether `role` has gone back along their last step in `before`, and has its price again. A
+// handler leaves its snow as they found it, and no other snow, member or step changes.
+pub spec fn Team.has_taken_back(self, before: Team, role: Role, terrain: Ground) -> Bool {
+  at = before.last_step(role) else return false
+  Footstep { from, onto, snow, .. } = before.footsteps[at]
+  @member(role).square == from
+    and @member(role).effort == before.member(role).effort + snow.effort
+    and @footsteps == before.footsteps[..at] + before.footsteps[at + 1..]
+    and (every other: Role { other == role or @member(other) == before.member(other) })
+    and every square: Square {
+      @snow_at(terrain, square)
+        == if square == onto and role != :dog { snow } else { before.snow_at(terrain, square) }
+    }
+}
+
 pub fn Team.new(start: Square) -> Team {
+  claim every role: Role { not result.can_take_back(role) }
   claim every role: Role {
     result.member(role) == Member { square: start, effort: role.stamina }
   }
@@ -145,6 +219,7 @@ pub fn Team.spend(edit self, role: Role, effort: Size) {
   claim fails == (effort > (old self).member(role).effort)
   claim if fails { identical(self, old self) }
   claim if succeeds { @has_spent(old self, role, effort) }
+  claim if succeeds { not @can_take_back(role) }
 
   @members[Int(role)].pay(effort)
   @footsteps =
