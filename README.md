@@ -34,9 +34,9 @@ Without color there's no shading, so use the heights map.
 
 ### Taking back a step
 
-`u` returns the selected member to the square that they came from, with the effort that they paid. Powder
-that the step trod firm is as deep as before. Press it again for the step before that, even if Enter
-walked them. There's no redo.
+`u` returns the selected member to the square that they came from, with the effort that they paid.
+Powder that the step trod firm is as deep as before. Press it again for the step before that, even if
+Enter walked them. There's no redo.
 
 A step can go back until the turn ends, or that member sniffs, probes or digs. If it trod powder firm
 and someone else has stepped there since, they have to take their steps back first.
@@ -85,14 +85,25 @@ The helper map, after every clue and for any number of packs:
 - A square is certain when every such placement puts a pack there, and then it really has one. Any
   other square's chance is the share of them that do, rounded down.
 
-The orders:
+The orders, other than taking back a step:
 - An order is refused just when the day is over, it's a repeat, it leads off the field, it asks the
   dog to probe or dig, or it costs more effort than is left. It then leaves the search as it was.
-- Otherwise that member pays its price, and nobody else does. Only a new turn gives effort back.
-- A handler's step leaves that square firm, and nothing else changes the snow.
+- Otherwise that member pays its price, and nobody else does. Of these orders, only a new turn gives
+  effort back.
+- A handler's step leaves that square firm, and none of the others changes the snow.
 - The day is won just when every pack has been dug up. Otherwise it ends with the last turn.
 - Until then the search doesn't tell where the packs are. Two searches that differ only in where
   their packs are, and in the winds beyond the forecast, have the same maps and finds.
+
+Taking back a step:
+- Any step can be taken back at once, and that leaves the whole search exactly as it was before it.
+- Later, it's refused just when the day is over, the member has no step left from this turn, they've
+  sniffed, probed or dug since, or it trod powder firm and a later step onto that square still stands.
+  It then leaves the search as it was.
+- Otherwise the member returns to where their last step began, and gets back what it cost. Powder
+  that it trod firm is as deep as before. No other snow, member or clue changes.
+- Nobody keeps a cheap step along a trail that was taken back, or has more than a turn's effort.
+- The selected member, the chosen map and the remembered goals stay as they are.
 
 The plans:
 - The route leads to the cursor, at the cost and the time that it says. No other arrives sooner, or as
@@ -122,6 +133,9 @@ out a crash, or say how long a count takes.
 - That Enter does just what the marked steps would do by hand. Plans are opened all through those
   days, and their routes, clues, squares in play, chances and warnings are compared with the plain
   version. Remembering a goal is tested by examples.
+- That `u` leaves the turn as it would be if the step had never been taken. The plain version plays
+  the turn again without it, in those days and in forty turns with the team crowded in a drift. The
+  reasons for refusing, and the screens where `u` does nothing, are tested by examples.
 - The shapes of plumes, and how much slopes and hollows change them.
 - That every square is as likely to get a pack, which is what makes the helper's share a true chance.
 - That a field number always gives the same day, and that a simple player can win most days.
