@@ -71,8 +71,9 @@ The packs and the clues:
   force by one step at most.
 - Every reading is the sum of what each pack sends to that square in that turn's wind.
 - What a pack sends doesn't depend on the snow, and would be no weaker if the dog's square were
-  lower or the pack's higher. A hollow at least doubles it, and outside a hollow none of it gets two
-  steps upwind. That it drifts downwind at all, and the amounts, are only tested.
+  lower or the pack's higher. In a hollow she gets at least twice as much, and anywhere else she gets
+  none when she's two or more steps upwind of it. That scent drifts downwind at all, and the amounts,
+  are only tested.
 - Every probe and dig is right about its square.
 - A sniff, a probe or a dig adds one clue, taken where that member stands. Nothing else adds a clue,
   and none is lost.
@@ -90,43 +91,45 @@ The orders, other than taking back a step:
   dog to probe or dig, or it costs more effort than is left. It then leaves the search as it was.
 - Otherwise that member pays its price, and nobody else does. Of these orders, only a new turn gives
   effort back.
-- A handler's step leaves that square firm, and none of the others changes the snow.
+- A handler's step leaves that square firm. Of these orders, nothing else changes the snow.
 - The day is won just when every pack has been dug up. Otherwise it ends with the last turn.
-- Until then the search doesn't tell where the packs are. Two searches that differ only in where
-  their packs are, and in the winds beyond the forecast, have the same maps and finds.
+- Until then, only the clues tell you where the packs are. The same clues give the same helper map
+  and finds, wherever the packs really lie, and whatever the winds beyond the forecast.
 
 Taking back a step:
 - Any step can be taken back at once, and that leaves the whole search exactly as it was before it.
 - Later, it's refused just when the day is over, the member has no step left from this turn, they've
-  sniffed, probed or dug since, or it trod powder firm and a later step onto that square still stands.
-  It then leaves the search as it was.
+  sniffed, probed or dug since, or someone has stepped on the powder that it trod firm and hasn't
+  taken that back. A refusal leaves the search as it was.
 - Otherwise the member returns to where their last step began, and gets back what it cost. Powder
   that it trod firm is as deep as before. No other snow, member or clue changes.
 - Nobody keeps a cheap step along a trail that was taken back, or has more than a turn's effort.
 - The selected member, the chosen map and the remembered goals stay as they are.
 
 The plans:
-- The route leads to the cursor, at the cost and the time that it says. No other arrives sooner, or as
-  soon with more effort left. That's over the snow as it lies, with each step taken as soon as it can
-  be paid for. That walking it by hand takes the same time is only tested.
+- A member's route to a square leads there, at the cost and the time that it says. No other arrives
+  sooner, or as soon with more effort left. That's over the snow as it lies, with each step taken as
+  soon as it can be paid for.
 - The chance of scent, for a square and a wind, is the share of the placements that fit the clues in
-  which the dog would smell a pack that's still buried, rounded down. That the plan asks about the
-  right square and wind is only tested.
-- The route and the dog's preview are the same in two searches that differ only in where their packs
-  are, and in the winds beyond the forecast.
-- Opening a plan changes nothing else, and moving its cursor or switching its wind can only read the
-  search.
-- Walking a plan never ends the turn or adds a clue, and nobody else moves or pays.
+  which the dog would smell a pack that's still buried, rounded down.
+- The route and the dog's preview tell you nothing about the packs that the clues don't, and nothing
+  about the winds beyond the forecast.
+- Opening a plan, moving its cursor and switching its wind all leave the search as it was.
+- Walking a plan never ends the turn or adds a clue, and at most one member moves or pays. That Enter
+  follows the route, and that walking it takes the time that it says, are only tested.
 
-These proofs don't cover the keys or the screen, and they're about calls that finish: they don't rule
-out a crash, or say how long a count takes.
+These proofs don't rule out a crash, or say how long a count takes. They also leave these to the tests:
+- The keys and the screen.
+- That an order, `u` or a plan is for the selected member, and that a plan uses the cursor's square
+  and the wind that it names.
+- That the prices and each member's effort for a turn are the numbers given above, and that a step
+  leads to the next square in its direction.
 
 ## What's only tested
 
 - The keys and the screens. Twelve whole days, four on each course, are played by keys beside a
   second, plain version of the rules. After each key, every square's signs, shade and yellow, the
-  labels, the side panel and the news are compared with it, and so is each page of the debrief. This
-  is also what checks the prices of the orders, and which square a step leads to.
+  labels, the side panel and the news are compared with it, and so is each page of the debrief.
 - That the screen gives nothing away, even in the reason for a refusal. Those days are played again
   with other packs that fit the same clues, and other winds beyond the forecast, and every frame has
   to be the same, with a plan open too.
