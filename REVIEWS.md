@@ -39,3 +39,40 @@ NOTES.md allows each of these, but they could cost a player.
   field number, and wrong options.
 - Terminals from 1 by 1 to 301 by 101, resizing in a plan and in the quit question, 10,000 keys at
   once, pasted text, odd keys, signals, a hang-up, and no terminal.
+
+## 2027-01-08, at 996e314
+
+No new bug. The code hasn't changed since the review above, so its findings still stand.
+The cases below each begin a new day on the Rescue exam, field 7.
+
+### For the owner to decide
+None of these breaks a rule, but they could cost a player.
+1. **"0% chance of scent" can be followed by a bark.** The dog and Ana each step right five times.
+   After `e`, Ana digs up N12, and the dog steps left and sniffs. Her plan for N12 then says 0%, and her
+   sniff there in that turn reads 6. The ticket for plans asked to leave out dug-up packs, but neither
+   the plan nor the help says so. Only the news tells how much of a reading was dug up, and the next
+   order wipes it. The clue lists and the readings map show the whole reading, like a fresh lead.
+2. **Alt and a letter gives a real order, even in a plan.** It's read as Esc and that letter. So `p`,
+   Alt-E closes the plan and ends the turn, and `2`, Alt-D digs. `u` can't take back either. An arrow
+   whose bytes arrive 0.1 s apart, as on a bad link, also closes a plan, and the next arrows walk.
+3. **`n` throws the debrief away without asking.** It's next to `h` and `j`, which step through the
+   clues. After Space, twelve `e`s and `n`, the menu is on field 8, with no way back to the debrief, or
+   to field 7 short of a restart.
+4. **A dig on a cleared square costs 4, with no warning.** After Space and `2`, the screen says "No pack
+   can be here", yet `d` takes 4 of Ana's 6. NOTES.md allows it, though a dig after a missed probe is
+   refused for telling "nothing new".
+
+### What I tried
+- The seven cases for `u`, and the eight from the earlier ticket for plans, in the built game under
+  tmux. The costs, chances and messages were as asked, and a refused sniff or dig didn't lose a step.
+- Fields 0 to 99,999 of each course. No two have the same ground, and the packs are spread evenly over
+  squares and heights. A player who knew where they lay could win every one within ten turns.
+- A search for the slowest clues that the dog can really collect in a day, on 382 exam fields with the
+  packs near hollows. The slowest count took 0.17 s, and the slowest chance of scent 14 ms.
+- A debrief of 88 clues, with 700 random moves: arrows, Tab, paging, Home, End, the help and shrinking
+  the terminal. The page and the list stayed together. A reading of 57, and a page with five sources
+  that pins down four packs, both fit (exam field 23066).
+- Eighteen wins in the last turn, orders typed after them, and the next day beside a fresh start on
+  that field.
+- Sixteen colors, the C locale, Ctrl-Z in a plan, Ctrl and Shift keys, Caps Lock, the keypad's Enter,
+  and the quit question over the help over a plan.
