@@ -207,3 +207,38 @@ test "in the last turn, w only says that there's no forecast" {
     == "{before.text().lines()[21]} There's no forecast in the last turn.".trim()
   for row in 0..24 { expect row == 21 or after.runs()[row] == before.runs()[row] }
 }
+
+// The line below the dog's chance of scent.
+fn remarks_after(keys: Str) -> Text { text_after(keys).lines()[21] }
+
+test "a sniff that has to wait for a later wind isn't called a repeat" {
+  back_to_i12 = " lllllllphhhhhhh"
+  expect text_after(back_to_i12).contains("Dog arrives in turn 2 with 3 effort left.")
+  expect text_after(back_to_i12).contains("Wind ↓ steady, to S: she'd smell 0 squares in play, 0%")
+  expect remarks_after(back_to_i12) == "She can't sniff at I12 until turn 2."
+
+  expect text_after("{back_to_i12}w").contains("smell 7 squares in play, 18% chance")
+  expect remarks_after("{back_to_i12}w") == ""
+
+  expect text_after("{back_to_i12}wh").contains("Dog arrives in turn 2 with 2 effort left.")
+  expect remarks_after("{back_to_i12}wh") == "She can't sniff at H12 until turn 3."
+}
+
+test "it's only a repeat if she arrives with the effort to sniff" {
+  expect text_after(" llphh").contains("Dog arrives in turn 1 with 3 effort left.")
+  expect remarks_after(" llphh") == "That sniff would be refused as a repeat."
+
+  one_farther = " llphhplphhh"
+  expect text_after(one_farther).contains("Dog arrives in turn 1 with 1 effort left.")
+  expect remarks_after(one_farther) == "She can't sniff at I12 until turn 2."
+  expect remarks_after("{one_farther}2") == ""
+}
+
+test "her plan says if night falls before she can sniff" {
+  on_p12 = "e".repeat(11) + "lllllllp"
+  expect text_after(on_p12).contains("Dog arrives in turn 12 with 3 effort left.")
+  expect remarks_after(on_p12) == ""
+  expect remarks_after("{on_p12}k") == "She can't sniff at P11 before nightfall."
+  expect remarks_after("{on_p12}kw")
+    == "She can't sniff at P11 before nightfall. There's no forecast in the last turn."
+}
