@@ -23,6 +23,42 @@ test "at any point of a day, a plan shows what the rules say, and Enter walks it
   }
 }
 
+// A plan for a random square is seldom for one that she has sniffed on.
+test "at the end of each turn, her plans to go back to her last readings say what the rules do" {
+  set_time_limit(120s)
+  var seen = Set<Text>()
+  for field in referee.sample_fields {
+    var model = Referee(:patrol, field), game = Game(App { course: :patrol, field })
+    _ = game.press("\r")
+    for key in model.keys_for_day(field) {
+      if key == 'e' { seen.extend(revisit_readings(game, model)) }
+      model.press(key)
+      _ = game.press("{key}")
+    }
+  }
+
+  for words in ["repeat", "until turn", "before nightfall"] {
+    expect seen.any(line => line.contains(words))
+  }
+}
+
+// Checks the dog's plans for the squares of her last few readings, and returns their remarks.
+fn revisit_readings(game: Game, take model: Referee) -> List<Text> {
+  model.press('1')
+  var lines = List<Text>()
+  for known in model.clues().filter(known => known is :reading(_, _, _)).last_items(3) {
+    for shown_turn in model.turn..min(model.turn + 2, 12) {
+      var planning = copy game
+      keys = "1p{keys_between(model.here(), known.square())}{"w".repeat(shown_turn - model.turn)}"
+      line: Text = planning.press(keys).text().lines()[21]
+      expect line == remarks(model, known.square(), shown_turn)
+      lines.push(line)
+    }
+  }
+
+  lines
+}
+
 fn try_a_plan(game: Game, model: Referee, edit rng: Rng) {
   places = if rng.chance(0.3) {
     model.clues().map(known => known.square())
@@ -40,12 +76,14 @@ fn try_a_plan(game: Game, model: Referee, edit rng: Rng) {
   expect not frame.text().contains("…")
   expect planning.day() == game.day()
 
-  air = model.winds[model.turn + Int(shows_forecast)]
+  shown_turn = model.turn + Int(shows_forecast)
+  air = model.winds[shown_turn]
   path = marked_path(screen.looks(frame), model.here(), cursor)
   expect_field(screen.looks(frame), screen.looks(before), model, cursor, air)
   expect_square(frame, model, cursor)
   expect_journey(frame, model, path)
   if model.selected == :dog { expect_preview(frame, model, cursor, air) }
+  expect frame.text().lines()[21] == remarks(model, cursor, shown_turn)
   _ = planning.press("\r")
   _ = unplanned.press(keys_for_this_turn(model, path))
   expect planning.day() == unplanned.day()
@@ -150,8 +188,25 @@ fn expect_preview(frame: Frame, model: Referee, cursor: Square, air: Wind) {
   expect frame.text().contains(
     "{screen.wind_words(air)}: she'd smell {squares} in play, {100 * scented / all}% chance"
   )
-  expect frame.text().contains("refused as a repeat")
-    == model.clues().any(known => known is :reading(nose, was, _) and nose == cursor and was == air)
+}
+
+// What the line below the chance of scent should say, in that turn's wind.
+fn remarks(model: Referee, cursor: Square, shown_turn: Int) -> Text {
+  if model.selected != :dog { return "" }
+  (arrives, left) = model.best_arrival(cursor)
+  sniffs = if left >= 3 { arrives } else { arrives + 1 }
+  if sniffs >= 12 {
+    return "She can't sniff at {grid.name(cursor)} before nightfall."
+  }
+
+  if sniffs > shown_turn {
+    return "She can't sniff at {grid.name(cursor)} until turn {sniffs + 1}."
+  }
+
+  // Put her there in that turn, and see whether she's allowed to sniff.
+  var there = Referee { ..model, turn: shown_turn, squares: [cursor; 3], efforts: [3; 3] }
+  there.press(' ')
+  if there.notes.size > model.notes.size { "" } else { "That sniff would be refused as a repeat." }
 }
 
 // The keys that walk the path, until a step is too dear.
