@@ -27,6 +27,8 @@ let the team do more than its effort pays for, against rule 5, so `u` is refused
 11. A step and then `u` leaves everyone's square and effort, and the snow, exactly as they were
     before the step.
 12. `u` never changes another member's square or effort.
+13. A plan warns of a repeat only if the dog could be there with the effort to sniff in the turn whose
+    wind it shows, and that sniff would be refused.
 
 ## Other rules
 - A square holds one pack at most. Any square may, even the one where the team starts.

@@ -46,7 +46,9 @@ and someone else has stepped there since, they have to take their steps back fir
 In a plan, the arrows move a cursor `( )`, and the map shows the selected member's quickest route to
 it. You see what that costs and when they'd arrive, and the clues that were taken on that square. For
 the dog, the yellow squares and the nose map follow the cursor, and the plan gives her chance of
-smelling a pack there that's still buried.
+smelling a pack there that's still buried. If she can't be there with the 3 effort for a sniff until
+after the turn whose wind it shows, it says when she can. Otherwise it warns if that sniff would be
+refused as a repeat.
 
 | Key | What it does |
 |-|-|

@@ -14,8 +14,14 @@ pub data Preview {
   in_play: Size,
   // The chance that one of them does, in percent.
   chance: Int,
-  is_repeat: Bool,
 }
+
+// Why the dog can't take the sniff that her plan shows.
+pub type Obstacle =
+  // She can't be there with the effort for it until this later turn, which is counted from 0.
+  | not_until(turn: Size)
+  | nightfall
+  | repeat
 
 pub type Plan {
   // This is kept, since it takes too long to work out each time that the view runs.
@@ -51,6 +57,14 @@ pub fn Plan.route_for(self, day: Search, role: Role) -> Route {
   route.find(day.terrain, day.team, role, @cursor())
 }
 
+pub fn Plan.obstacle(self, day: Search) -> Obstacle? {
+  arrival = @route_for(day, :dog).arrival
+  first_turn = day.turn + arrival.turns_ahead + Int(arrival.effort < search.sniff_effort)
+  if first_turn >= day.turn_count() { return :nightfall }
+  if first_turn > day.turn + Int(@shows_forecast) { return :not_until(first_turn) }
+  if day.has_taken(@preview.sniff) { :repeat } else { none }
+}
+
 // Plans are the same wherever the packs are, and whatever the winds after the forecast.
 pub proof fn gives_nothing_away(a: Search, b: Search, open: Plan, role: Role) {
   require search.look_alike(a, b), a.team == b.team
@@ -60,6 +74,8 @@ pub proof fn gives_nothing_away(a: Search, b: Search, open: Plan, role: Role) {
   claim if open.route_for(a, role) returns one and open.route_for(b, role) returns other {
     one == other
   }
+
+  claim if open.obstacle(a) returns one and open.obstacle(b) returns other { one == other }
 
   search.gives_nothing_away(a, b)
 }
@@ -92,6 +108,5 @@ fn preview_of(day: Search, sniff: Sniff) -> Preview {
     sniff,
     in_play: smelled.size,
     chance: day.map().chance_of_any(smelled, day.terrain, day.clues(), day.pack_count()),
-    is_repeat: day.has_taken(sniff),
   }
 }

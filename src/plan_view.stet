@@ -7,6 +7,7 @@ import ./plan { Plan }
 import ./play { Play }
 import ./play_view { muted }
 import ./report
+import ./search { Search }
 
 // Beside the field and its key. That's just enough for a square with a reading in every turn, a
 // strike and a dig.
@@ -51,7 +52,7 @@ fn draw(state: Play, open: Plan) {
   ui.label(report.under_cursor(day, open.cursor()))
   ui.label(report.journey(day, state.selected, way))
   ui.label(if is_for_dog { report.prospect(open) } else { "" })
-  show_warnings(open, is_for_dog)
+  show_warnings(day, open, is_for_dog)
   ui.spacer()
   ui.label(
     "Arrows move the cursor   Enter walk the route   {wind_key(is_for_dog, open.shows_forecast)}",
@@ -66,9 +67,12 @@ table wind_key(is_for_dog: Bool, shows_forecast: Bool) -> Str {
   true  | true  => "w this turn's wind"
 }
 
-fn show_warnings(open: Plan, is_for_dog: Bool) {
+fn show_warnings(day: Search, open: Plan, is_for_dog: Bool) {
   var text = ""
-  if is_for_dog and open.preview.is_repeat { text.add("That sniff would be refused as a repeat. ") }
+  if is_for_dog and open.obstacle(day) is some(reason) {
+    text.add("{report.obstacle(reason, open.cursor())} ")
+  }
+
   if open.lacks_forecast { text.add("There's no forecast in the last turn.") }
   ui.label(text, style: Style { bold: true })
 }

@@ -1,7 +1,7 @@
 // Puts clues and refusals into words.
 import ./clue { Clue }
 import ./grid { Square }
-import ./plan { Plan, Preview }
+import ./plan { Obstacle, Plan, Preview }
 import ./route { Route }
 import ./scent
 import ./search { Entry, Search }
@@ -108,6 +108,14 @@ pub fn prospect(open: Plan) -> Text {
   squares = in_play.with_noun("square", "squares")
   source = if open.shows_forecast { "Forecast" } else { "Wind" }
   "{source} {sniff.air.describe()}: she'd smell {squares} in play, {chance}% chance of scent."
+}
+
+pub fn obstacle(reason: Obstacle, nose: Square) -> Text {
+  match reason {
+    :not_until(turn) => "She can't sniff at {grid.name(nose)} until turn {turn + 1}."
+    :nightfall => "She can't sniff at {grid.name(nose)} before nightfall."
+    :repeat => "That sniff would be refused as a repeat."
+  }
 }
 
 pub fn stopped_short(day: Search, role: Role, goal: Square) -> Text {
