@@ -57,6 +57,15 @@ pub fn looks(frame: Frame) -> List<Look> {
   })
 }
 
+// The color of a square's sign, and whether it's bold.
+pub fn ink_at(frame: Frame, square: Square) -> (tui.Color, Bool) {
+  (_, style) = cells_in(frame.runs()[field_top + square / 16])[field_left + 3 * (square % 16) + 1]
+  (style.color, style.bold)
+}
+
+pub const black_ink: (tui.Color, Bool) = (:numbered(16), false)
+pub const red_ink: (tui.Color, Bool) = (:numbered(124), true)
+
 // The lines to the right of the field, and of the key that a plan has below it.
 pub fn side_lines(frame: Frame) -> List<Text> {
   frame.text().lines()[field_top - 1..field_top + 13].map(line => {
