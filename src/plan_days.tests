@@ -37,7 +37,7 @@ test "at the end of each turn, her plans to go back to her last readings say wha
     }
   }
 
-  for words in ["repeat", "until turn", "before nightfall"] {
+  for words in ["repeat", "until turn", "before nightfall", "Dug-up packs"] {
     expect seen.any(line => line.contains(words))
   }
 }
@@ -143,7 +143,7 @@ fn expect_square(frame: Frame, model: Referee, cursor: Square) {
 
   rows = model.notes.reversed().filter(note => note.clue.square() == cursor).map(note => {
     what = if note.clue is :reading(_, air, points) {
-      "{screen.wind_words(air).cut(',').0} scent {points}"
+      "{screen.wind_words(air).cut(',').0} scent {points}{"*".repeat(Int(model.is_spent(note.clue)))}"
     } else {
       copy screen.clue_row(note.clue)[4..].trim()
     }
@@ -193,6 +193,14 @@ fn expect_preview(frame: Frame, model: Referee, cursor: Square, air: Wind) {
 // What the line below the chance of scent should say, in that turn's wind.
 fn remarks(model: Referee, cursor: Square, shown_turn: Int) -> Text {
   if model.selected != :dog { return "" }
+  points = model.packs
+    .filter(pack => model.is_dug_up(pack))
+    .sum(pack => scent.strength(model.terrain, model.winds[shown_turn], pack, cursor))
+  dug_up: Text = if points == 0 { "" } else { "Dug-up packs would add {points}." }
+  "{dug_up} {warning(model, cursor, shown_turn)}".trim()
+}
+
+fn warning(model: Referee, cursor: Square, shown_turn: Int) -> Text {
   (arrives, left) = model.best_arrival(cursor)
   sniffs = if left >= 3 { arrives } else { arrives + 1 }
   if sniffs >= 12 {

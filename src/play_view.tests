@@ -65,6 +65,18 @@ fn expect_screen(frame: Frame, model: Referee) {
   expect lines[19].trim_end()
     .ends_with(screen.odds_ending(model.map.verdict(model.here()), model.is_dug_up(model.here())))
   expect_labels(frame, model)
+  if model.layer == 2 { expect_leads(frame, model) }
+}
+
+// On the readings map, a number is red just when a buried pack has a share in it.
+fn expect_leads(frame: Frame, model: Referee) {
+  for square in grid.all_squares {
+    if model.squares.has(square) { continue }
+    points = sign_on(model, square).to_int() else continue
+    latest = model.notes.last_where(note => note.clue.square() == square) else panic("no reading")
+    is_lead = points > 0 and not model.is_spent(latest.clue)
+    expect screen.ink_at(frame, square) == if is_lead { screen.red_ink } else { screen.black_ink }
+  }
 }
 
 // What tells the player how to read the field, and what each order costs.
@@ -146,7 +158,7 @@ fn side_of(model: Referee) -> List<Text> {
   in_play = grid.all_squares.count(square => is_open(model, square) and not model.is_dug_up(square))
   lines.push("{in_play.with_noun("square", "squares")} in play")
   for note in reverse model.notes.last_items(4) {
-    lines.push("{screen.clue_row(note.clue)}  turn {note.turn + 1}")
+    lines.push("{screen.clue_row(note.clue, model.is_spent(note.clue))}  turn {note.turn + 1}")
   }
 
   lines

@@ -79,6 +79,14 @@ pub fn Referee.smell_of(self, square: Square) -> Int {
   scent.strength(@terrain, @winds[@turn], square, @squares[0])
 }
 
+// Whether this is a reading with some scent, and none of it from a pack that's still buried. The
+// game has to tell that without looking at those packs.
+pub fn Referee.is_spent(self, known: Clue) -> Bool {
+  :reading(nose, air, points) = known else return false
+  points > 0
+    and @packs.all(pack => @is_dug_up(pack) or scent.strength(@terrain, air, pack, nose) == 0)
+}
+
 // The first turn in which the selected member can be on `goal`, and the most effort that they can
 // have left there. It lists every square that they can be on with each amount of effort.
 pub fn Referee.best_arrival(self, goal: Square) -> (Int, Int) {
@@ -236,6 +244,8 @@ test "the sample days are long and eventful" {
       expect clues.any(known => known == :check(known.square(), tool, has_pack))
     }
   }
+
+  expect days.count(day => day.clues().any(known => day.is_spent(known))) >= 6
 
   for snow in [Snow.powder, :deep] {
     expect days.any(day => day.trodden.any(square => day.terrain.snow[square] == snow))

@@ -136,9 +136,9 @@ pub fn wind_words(air: Wind) -> Text {
 }
 
 // How a clue should look in a list.
-pub fn clue_row(known: Clue) -> Text {
+pub fn clue_row(known: Clue, is_spent: Bool = false) -> Text {
   what = match known {
-    :reading(_, air, points) => "{compass(air).0} scent {points}"
+    :reading(_, air, points) => "{compass(air).0} scent {points}{"*".repeat(Int(is_spent))}"
     :check(_, :probe, has_pack) => if has_pack { "! strike" } else { "x no strike" }
     :check(_, :shovel, has_pack) => if has_pack { "★ dug up" } else { "x only snow" }
   }
