@@ -29,6 +29,8 @@ let the team do more than its effort pays for, against rule 5, so `u` is refused
 12. `u` never changes another member's square or effort.
 13. A plan warns of a repeat only if the dog could be there with the effort to sniff in the turn whose
     wind it shows, and that sniff would be refused.
+14. What's said of dug-up scent follows from the ground, the known winds and my clues alone, so it
+    gives nothing away.
 
 ## Other rules
 - A square holds one pack at most. Any square may, even the one where the team starts.
@@ -38,6 +40,7 @@ let the team do more than its effort pays for, against rule 5, so `u` is refused
 - Someone else's sniff, probe or dig doesn't stop a member from taking back a step.
 - How deep the snow is has no effect on scent, and nor has the ground between a pack and the dog.
 - A dug-up pack keeps smelling, and the game says how much of a reading comes from such packs.
+- A probe's strike doesn't make a reading spent. The debrief marks no reading as spent.
 - Each pack's share of a reading is rounded down to whole points before the shares are added.
 - The wind swings by an eighth or a quarter of a circle each turn, and its force changes by one step
   at most. The forecast for the next turn is always right.

@@ -32,6 +32,10 @@ The dog can smell the yellow, underlined squares. On the helper map, a blank squ
 pack, a digit is the chance in ten, and `!` is certain. Handlers are slow, so start them walking early.
 Without color there's no shading, so use the heights map.
 
+A pack still smells once it's dug up. A reading above 0 is *spent* once the packs dug up so far account
+for all of it, even if they were dug up later. The clue lists mark it, as in `scent 5*`, and the
+readings map gives it the color of a 0.
+
 ### Taking back a step
 
 `u` returns the selected member to the square that they came from, with the effort that they paid.
@@ -46,9 +50,9 @@ and someone else has stepped there since, they have to take their steps back fir
 In a plan, the arrows move a cursor `( )`, and the map shows the selected member's quickest route to
 it. You see what that costs and when they'd arrive, and the clues that were taken on that square. For
 the dog, the yellow squares and the nose map follow the cursor, and the plan gives her chance of
-smelling a pack there that's still buried. If she can't be there with the 3 effort for a sniff until
-after the turn whose wind it shows, it says when she can. Otherwise it warns if that sniff would be
-refused as a repeat.
+smelling a pack there that's still buried, and any points that dug-up packs would add. If she can't be
+there with the 3 effort for a sniff until after the turn whose wind it shows, it says when she can, or
+that night falls first. Otherwise it warns if that sniff would be refused as a repeat.
 
 | Key | What it does |
 |-|-|

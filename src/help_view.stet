@@ -27,7 +27,8 @@ const topics: List<(Text, Text)> = [
   (
     "Dog",
     "She smells packs on the yellow, underlined squares, so a reading of 0 clears them all. "
-      + "Cross two readings to close in on a pack.",
+      + "Cross two readings to close in on a pack. A * marks a spent reading, which dug-up packs "
+      + "account for in full.",
   ),
   (
     "Handlers",
@@ -36,14 +37,14 @@ const topics: List<(Text, Text)> = [
   ),
   (
     "Helper",
-    "It counts every way to place the packs that fits your clues. A square goes blank when "
-      + "none of them puts a pack there. A digit says how many in ten do.",
+    "Of all the ways to place the packs that fit your clues, none puts one on a blank square. "
+      + "Elsewhere, a digit says how many in ten do.",
   ),
   (
     "Plan",
-    "p tries out a move for free. Move the cursor to see the quickest route, that square's clues "
-      + "and what the dog would smell there. w switches her to the forecast and back. Enter walks as "
-      + "far as this turn allows, and later p picks up the rest. p or Esc closes it.",
+    "p tries out a move for free: the quickest route to a square, its clues and the dog's chance "
+      + "of scent, which leaves out dug-up packs. w switches her to the forecast and back. Enter "
+      + "walks as far as this turn allows, and later p picks up the rest. p or Esc closes it.",
   ),
   ("Debrief", "Tab jumps to the next reading, strike or find."),
 ]

@@ -33,7 +33,8 @@ fn reading_marks(day: Search) -> List<Mark> {
   var marks = List.filled(grid.square_count, Mark.blank)
   for entry in day.log {
     if entry.clue is :reading(nose, _, points) {
-      marks[nose] = :sign("{points}", if points == 0 { :plain } else { :warm })
+      is_lead = points > 0 and not day.is_spent(entry.clue)
+      marks[nose] = :sign("{points}", if is_lead { :warm } else { :plain })
     }
   }
 

@@ -14,6 +14,8 @@ pub data Preview {
   in_play: Size,
   // The chance that one of them does, in percent.
   chance: Int,
+  // The points that dug-up packs would add, which the chance leaves out.
+  dug_up_scent: Int,
 }
 
 // Why the dog can't take the sniff that her plan shows.
@@ -108,5 +110,6 @@ fn preview_of(day: Search, sniff: Sniff) -> Preview {
     sniff,
     in_play: smelled.size,
     chance: day.map().chance_of_any(smelled, day.terrain, day.clues(), day.pack_count()),
+    dug_up_scent: day.dug_up_scent(sniff),
   }
 }

@@ -67,14 +67,21 @@ table wind_key(is_for_dog: Bool, shows_forecast: Bool) -> Str {
   true  | true  => "w this turn's wind"
 }
 
+// These have to share one line, which is just long enough for all three if the last is kept short.
 fn show_warnings(day: Search, open: Plan, is_for_dog: Bool) {
-  var text = ""
-  if is_for_dog and open.obstacle(day) is some(reason) {
-    text.add("{report.obstacle(reason, open.cursor())} ")
+  var warnings = List<Text>()
+  if is_for_dog {
+    points = open.preview.dug_up_scent
+    if points > 0 { warnings.push("Dug-up packs would add {points}.") }
+    if open.obstacle(day) is some(reason) { warnings.push(report.obstacle(reason, open.cursor())) }
   }
 
-  if open.lacks_forecast { text.add("There's no forecast in the last turn.") }
-  ui.label(text, style: Style { bold: true })
+  if open.lacks_forecast {
+    has_room = warnings.size < 2
+    warnings.push(if has_room { "There's no forecast in the last turn." } else { "No forecast." })
+  }
+
+  ui.label(warnings.join(" "), style: Style { bold: true })
 }
 
 // No clue is left out, so a long list takes the room of what's above it.
@@ -87,5 +94,7 @@ fn show_side(state: Play, cursor: Square) {
     ui.label("{entries.size.with_noun("clue", "clues")} at {grid.name(cursor)}")
   }
 
-  for entry in reverse entries { ui.label(report.dated(entry)) }
+  for entry in reverse entries {
+    ui.label(report.dated(entry, state.day.is_spent(entry.clue)))
+  }
 }

@@ -135,9 +135,8 @@ fn show_side(state: Play) {
   in_play = day.squares_in_play().size
   ui.label("{in_play.with_noun("square", "squares")} in play")
   for entry in reverse day.log.last_items(recent_clue_count) {
-    ui.label("{report.brief(entry.clue)}  turn {entry.turn + 1}", style: Style {
-      dim: entry.turn != day.turn,
-    })
+    what = report.brief(entry.clue, day.is_spent(entry.clue))
+    ui.label("{what}  turn {entry.turn + 1}", style: Style { dim: entry.turn != day.turn })
   }
 }
 

@@ -3,7 +3,7 @@ import ./clue { Clue }
 import ./grid { Square }
 import ./plan { Obstacle, Plan, Preview }
 import ./route { Route }
-import ./scent
+import ./scent { Sniff }
 import ./search { Entry, Search }
 import ./team { Member, Refusal, Role }
 
@@ -27,24 +27,24 @@ table reaction(points: Int) -> Str {
 }
 
 // A clue in 15 columns, for a list.
-pub fn brief(known: Clue) -> Text {
-  "{grid.name(known.square()).pad_end(3)} {gist(known).pad_end(11)}"
+pub fn brief(known: Clue, is_spent: Bool = false) -> Text {
+  "{grid.name(known.square()).pad_end(3)} {gist(known, is_spent).pad_end(11)}"
 }
 
 // A clue with its wind and its turn, for a list of one square's clues.
-pub fn dated(entry: Entry) -> Text {
+pub fn dated(entry: Entry, is_spent: Bool) -> Text {
   what = if entry.clue is :reading(_, air, points) {
-    "{air.toward.arrow} {air.force.name.pad_end(6)} scent {points}"
+    "{air.toward.arrow} {air.force.name.pad_end(6)} {amount(points, is_spent)}"
   } else {
-    gist(entry.clue)
+    gist(entry.clue, is_spent)
   }
 
-  "{what.pad_end(17)}  turn {entry.turn + 1}"
+  "{what.pad_end(18)} turn {entry.turn + 1}"
 }
 
-fn gist(known: Clue) -> Text {
+fn gist(known: Clue, is_spent: Bool) -> Text {
   match known {
-    :reading(_, air, points) => "{air.toward.arrow} scent {points}"
+    :reading(_, air, points) => "{air.toward.arrow} {amount(points, is_spent)}"
     :check(_, :probe, false) => "x no strike"
     :check(_, :probe, true) => "! strike"
     :check(_, :shovel, false) => "x only snow"
@@ -52,12 +52,14 @@ fn gist(known: Clue) -> Text {
   }
 }
 
+fn amount(points: Int, is_spent: Bool) -> Text { "scent {points}{if is_spent { "*" } else { "" }}" }
+
 // The newest clue, and what it did for the helper map.
 pub fn news(day: Search) -> Text {
   entry = day.log.last() else panic("there's no clue yet")
   var text = finding(entry)
   if entry.clue is :reading(nose, air, _) {
-    known = scent.reading(day.terrain, air, day.found(), nose)
+    known = day.dug_up_scent(Sniff { nose, air })
     if known > 0 { text.add(" What you've dug up accounts for {known}.") }
   }
 

@@ -174,6 +174,17 @@ pub fn Search.has_taken(self, sniff: Sniff) -> Bool {
   )
 }
 
+// The points that the packs dug up so far add to a sniff.
+pub fn Search.dug_up_scent(self, sniff: Sniff) -> Int {
+  scent.reading(@terrain, sniff.air, @found(), sniff.nose)
+}
+
+// Whether this is a reading above 0 that the packs dug up so far account for in full.
+pub fn Search.is_spent(self, known: Clue) -> Bool {
+  :reading(nose, air, points) = known else return false
+  points > 0 and points == @dug_up_scent(Sniff { nose, air })
+}
+
 // Returns none while the search goes on.
 pub fn Search.outcome(self) -> Outcome? {
   // The day is won when every pack has been dug up, and otherwise goes on until night falls.
@@ -221,6 +232,14 @@ pub proof fn gives_nothing_away(a: Search, b: Search) {
   claim a.wind() == b.wind() and a.forecast() == b.forecast()
   claim a.found() == b.found() and a.clues() == b.clues()
   claim every sniff: Sniff { a.has_taken(sniff) == b.has_taken(sniff) }
+  claim every sniff: Sniff {
+    if a.dug_up_scent(sniff) returns one and b.dug_up_scent(sniff) returns other { one == other }
+  }
+
+  claim every known: Clue {
+    if a.is_spent(known) returns one and b.is_spent(known) returns other { one == other }
+  }
+
   claim if a.squares_in_play() returns one and b.squares_in_play() returns other { one == other }
   claim if a.map() returns one and b.map() returns other { one == other }
   claim every count in 0..=a.log.size {

@@ -1,5 +1,9 @@
 // What's said of scent from dug-up packs, on the Rescue exam's field 7. There's a pack at N12.
-import ./screen { on_field_7 }
+import ./app { App }
+import ./play { Play }
+import ./samples
+import ./screen { Game, on_field_7 }
+import ./search { Search }
 
 const m12 = 188
 
@@ -47,11 +51,26 @@ test "a reading that's only partly from dug-up packs isn't spent" {
   expect screen.ink_at(on_field_7(keys), m12) == screen.red_ink
 }
 
+test "the longest warnings and the widest spent reading fit on the screen" {
+  var terrain = samples.day_with([]).terrain
+  terrain.heights[m12] = 0
+  day = Search.new(terrain, [m12, 0], List.filled(12, samples.to_west), m12)
+  var game = Game(App { course: :puppy, field: 1, play: Play { day } })
+  (keys, warning) = each(
+    ("pw", "That sniff would be refused as a repeat."),
+    ("lllphhhw", "She can't sniff at M12 before nightfall."),
+  )
+  frame = game.press("2d{"e".repeat(11)} {keys}")
+  expect frame.text().lines()[21] == "Dug-up packs would add 17. {warning} No forecast."
+  expect screen.side_lines(frame).has("← steady scent 17* turn 12")
+}
+
 test "the debrief marks no reading as spent" {
   shown = text_after(dig_then_sniff + "e".repeat(11))
   expect shown.contains("M12 ← scent 5 ") and not shown.contains("*")
 }
 
 test "the help explains the mark, and what her chance leaves out" {
-  expect text_after("?").contains(each("A * marks a spent reading", "leaves out dug-up packs"))
+  help = text_after("?").words().list().join(" ")
+  expect help.contains(each("A * marks a spent reading", "leaves out dug-up packs"))
 }
