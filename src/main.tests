@@ -48,3 +48,26 @@ test "a field that doesn't exist is refused" {
   Env.arguments = ["--field", "4294967296"]
   expect main() == 2
 }
+
+// All that the program draws on the Rescue exam's field 7, with a pause after each burst of keys.
+fn drawn_after(bursts: [Text]) -> Text {
+  Env.arguments = ["--course", "exam", "--field", "7"]
+  Stdout.out = []
+  for index, keys in bursts { Stdin.after(1s * (index + 1), keys) }
+  Stdin.after(1s * (bursts.size + 1), "\x03")
+  expect main() == 130
+  Stdout.out.utf8_lossy()
+}
+
+fn alt(key: Char) -> Text { "\x1b{key}" }
+
+test "Alt-E leaves a plan open, and Esc closes it" {
+  run_as_written()
+  expect drawn_after(["\rp", alt('e')]) == drawn_after(["\rp"])
+  expect drawn_after(["\rp", alt('e'), "\x1b"]) == drawn_after(["\rp", "p"])
+}
+
+test "Alt doesn't dig, walk, probe or choose a member" {
+  run_as_written()
+  expect drawn_after(["\r2", alt('d'), alt('h'), alt(' '), alt('3')]) == drawn_after(["\r2"])
+}
