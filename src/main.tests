@@ -71,3 +71,15 @@ test "Alt doesn't dig, walk, probe or choose a member" {
   run_as_written()
   expect drawn_after(["\r2", alt('d'), alt('h'), alt(' '), alt('3')]) == drawn_after(["\r2"])
 }
+
+test "Alt with a small letter, a digit or Space does nothing, on any screen" {
+  run_as_written()
+  menu = ""
+  debrief = "\r l l {"e".repeat(12)}j"
+  into = each(menu, "?", "\rk", "\r2k", "\rpk", "\r2pk", "\r?", "\rp?", "\rq", "\rpq", debrief)
+
+  // The last keys would bring out a change that the help or a question had hidden.
+  out = "\x1b"
+  alts = "abcdefghijklmnopqrstuvwxyz0123456789 ".char_list().map(key => alt(key))
+  expect drawn_after([into] + alts + [out, "\r"]) == drawn_after([into, out, "\r"])
+}
