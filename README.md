@@ -36,6 +36,9 @@ A pack still smells once it's dug up. A reading above 0 is *spent* once the pack
 for all of it, even if they were dug up later. The clue lists mark it, as in `scent 5*`, and the
 readings map gives it the color of a 0.
 
+Alt with a small letter, a digit or Space does nothing. A terminal can't tell Alt from Esc followed at
+once by a key, so that pair may do nothing too. An arrow that a slow link splits may still count as Esc.
+
 ### Taking back a step
 
 `u` returns the selected member to the square that they came from, with the effort that they paid.

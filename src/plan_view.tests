@@ -106,7 +106,7 @@ test "Enter still walks when night falls first" {
 test "a goal is kept until it's reached or replaced" {
   (keys, cursor) = each(
     ("p\r", "B12"),
-    ("pkk\x1b", "B12"),
+    ("pkk\x1b,", "B12"),
     ("e2k e2", "B12"),
     ("3pk\r2", "B12"),
     ("3", "I12"),

@@ -56,7 +56,7 @@ test "u neither reaches a goal nor brings one back" {
 }
 
 test "a refusal, another map, the help and a plan don't lose the step" {
-  keys = "ljm?u\x1bpu\x1b"
+  keys = "ljm?u\x1b,pu\x1b,"
   expect team_after(keys) == "J12 9, I12 6, I12 6"
   expect team_after("{keys}u") == "I12 10, I12 6, I12 6"
   expect text_after("{keys}u").contains("What a pack on each square would add")

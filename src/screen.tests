@@ -15,8 +15,9 @@ pub type Game { state: App, session: ui.Session }
 
 pub fn Game.new(take state: App) -> Game { Game { state, session: ui.Session.new((80, 24)) } }
 
+// A comma stands for a pause. Esc needs one before another key, or the two are read as Alt.
 pub fn Game.press(edit self, keys: Str) -> Frame {
-  @session.send_keys(keys, uses_alt: false)
+  for burst in keys.split(',') { @session.send_keys(burst) }
   edit state = @state
   @session.render((edit provider) => with ui.View = edit provider { view.show(edit state) })
 }

@@ -16,7 +16,7 @@ fn render(edit session: ui.Session, edit state: App) -> Frame {
 
 fn frame_after(take state: App, keys: Str) -> Frame {
   var session = ui.Session.new((80, 24))
-  session.send_keys(keys, uses_alt: false)
+  session.send_keys(keys)
   render(edit session, edit state)
 }
 

@@ -41,6 +41,11 @@ fn main() {
   terminal.add("u".bytes)
   wait_for(terminal, edit screen, "Dog takes back a step, returns to I12")
 
+  // After Alt-E, the plan is still open, in the same turn.
+  terminal.add("p\x1bek".bytes)
+  wait_for(terminal, edit screen, "The route costs 1. Dog arrives in turn 1")
+  terminal.add("p".bytes)
+
   // A whole day on the largest course, with a step and a sniff in each turn.
   terminal.add("k e".repeat(12).bytes)
   wait_for(terminal, edit screen, "Night falls, with 0 of 5 found.")
