@@ -242,3 +242,10 @@ test "her plan says if night falls before she can sniff" {
   expect remarks_after("{on_p12}kw")
     == "She can't sniff at P11 before nightfall. There's no forecast in the last turn."
 }
+
+test "Enter on a member's own square says that they stay, and names the goal that it drops" {
+  dropped = "{ana_to_b12}\rpll\r"
+  expect text_after(dropped).lines()[20] == "Ana stays on D12, and is no longer heading for B12."
+  expect text_after("{dropped}e2p").contains("\nD12 is ")
+  expect text_after("{dropped}e2p\r").lines()[20] == "Ana stays on D12."
+}
