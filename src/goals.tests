@@ -1,0 +1,44 @@
+// The news tells the truth about goals. Random plans are mixed with other orders, and each promise
+// on the screen is put to the test.
+import random
+import ./app { App }
+import ./screen { Game }
+import ./team { Role }
+
+fn news_in(take game: Game) -> Text { game.press("").text().lines()[20..22].join(" ").trim() }
+
+// The name of the square that the cursor is on after these keys.
+fn cursor_after(take game: Game, keys: Str) -> Text {
+  game.press(keys).text().lines()[18].cut(' ').0
+}
+
+test "whenever the news says that p will pick up a goal, it does" {
+  set_time_limit(120s)
+  var rng = random.new(1), promise_count = 0
+  for field in 1..=4 {
+    var game = Game(App { course: :patrol, field: u32(field) })
+    _ = game.press("\r")
+    while game.day().outcome() is none {
+      news = news_in(game)
+      if news.contains("p plans the rest") {
+        role = Role.all.first_where(role => news.starts_with(role.title)) else panic("for whom?")
+        expect news.contains("go on to {cursor_after(game, "e{Int(role) + 1}p")}.")
+        promise_count += 1
+      }
+
+      _ = game.press(next_order(game, edit rng))
+    }
+  }
+
+  expect promise_count >= 50
+}
+
+fn next_order(game: Game, edit rng: random.Rng) -> Text {
+  others = ["h", "j", "k", "l", "u", "u", " ", "e", "m", "\t", "pp", "p\r"]
+  if rng.chance(0.5) { return others[rng.below(others.size)] }
+
+  // A plan for a square that someone stands on, or for any other, by way of A1.
+  occupied = game.day().team.member(Role.all[rng.below(3)]).square
+  goal = if rng.chance(0.5) { occupied } else { rng.below(192) }
+  "p{"hk".repeat(15)}{"l".repeat(goal % 16)}{"j".repeat(goal / 16)}\r"
+}
