@@ -31,6 +31,7 @@ let the team do more than its effort pays for, against rule 5, so `u` is refused
     wind it shows, and that sniff would be refused.
 14. What's said of dug-up scent follows from the ground, the known winds and my clues alone, so it
     gives nothing away.
+15. The news never says that `p` will pick up a goal that's gone.
 
 ## Other rules
 - A square holds one pack at most. Any square may, even the one where the team starts.
@@ -51,8 +52,9 @@ let the team do more than its effort pays for, against rule 5, so `u` is refused
 - A route spends effort on walking alone, and waits for a new turn only when its next step costs more
   than is left. If night falls first, it's the route that would be best if the turns went on.
 - A member who stops short keeps that goal until they step on it, even by hand or in passing, or
-  until Enter gives them another. Enter on their own square drops it. Going back onto a goal with
-  `u` doesn't reach it, and taking back the step that reached one doesn't bring it back.
+  until Enter gives them another. Enter on their own square drops it, and the news names it. Going
+  back onto a goal with `u` doesn't reach it, and taking back the step that reached one doesn't bring
+  it back.
 - The member and the map that were chosen in a plan stay chosen when it closes.
 - The dog's preview uses the wind that the plan names, whichever turn she'd arrive in. Its chance of
   scent leaves out dug-up packs, but counts one that a probe has only struck.

@@ -61,7 +61,7 @@ that night falls first. Otherwise it warns if that sniff would be refused as a r
 |-|-|
 | Tab or `1` `2` `3` | Plan for someone else, with the same cursor |
 | `w` | Switch the dog's preview to the forecast, and back |
-| Enter | Walk as far as this turn's effort allows. If they stop short, `p` picks up the rest |
+| Enter | Walk as far as this turn's effort allows. If they stop short, `p` picks up the rest. On their own square, they stay and drop any goal |
 | `p` or Esc | Close the plan |
 
 ### The debrief

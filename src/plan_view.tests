@@ -249,3 +249,8 @@ test "Enter on a member's own square says that they stay, and names the goal tha
   expect text_after("{dropped}e2p").contains("\nD12 is ")
   expect text_after("{dropped}e2p\r").lines()[20] == "Ana stays on D12."
 }
+
+test "Enter also drops a goal that u has put the member back on" {
+  expect text_after("2hhhhpllll\ruuuuup\r").lines()[20]
+    == "Ana stays on I12, and is no longer heading for I12."
+}

@@ -54,7 +54,8 @@ pub fn Play.follow_plan(edit self) {
   }
 
   open = @plan.take() else panic("no plan is open")
-  @goals[Int(@selected)] = none
+  dropped = @goals[Int(@selected)].take()
+  if open.cursor() == @here() { @message = report.stayed(@selected, @here(), dropped) }
   for step in open.route_for(@day, @selected).steps {
     @message = @carry_out(:step(step.heading)) catch _ {
       @goals[Int(@selected)] = open.cursor()

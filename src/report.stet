@@ -125,6 +125,12 @@ pub fn stopped_short(day: Search, role: Role, goal: Square) -> Text {
     + if day.forecast() is none { "" } else { " Next turn, p plans the rest." }
 }
 
+pub fn stayed(role: Role, square: Square, dropped_goal: Square?) -> Text {
+  stays = "{role.title} stays on {grid.name(square)}"
+  goal = dropped_goal else return "{stays}."
+  "{stays}, and is no longer heading for {grid.name(goal)}."
+}
+
 pub fn taken_back(role: Role, before: Member, after: Member) -> Text {
   refund = after.effort - before.effort
   "{role.title} takes back a step, returns to {grid.name(after.square)} and gets {refund} effort back."
