@@ -1,13 +1,7 @@
 # Notes
 
 ## Open questions about the spec
-The ticket for `u` doesn't say which steps can't be taken back. In these three cases a refund would
-let the team do more than its effort pays for, against rule 5, so `u` is refused. Is that as wanted?
-- The member has sniffed, probed or dug since. Otherwise the dog could walk out 7, sniff, and have
-  both the reading and the 7 back.
-- The step trod powder firm, and someone else has stepped onto that square since, for 1. Otherwise
-  Ana could break a trail for the others for nothing. Once they take their steps back, she can too.
-- The turn has ended. Otherwise last turn's effort would be carried over.
+None.
 
 ## Rules that must always hold
 1. The packs never move.
@@ -38,7 +32,8 @@ let the team do more than its effort pays for, against rule 5, so `u` is refused
 - Team members may share a square, and act in any order. Unused effort isn't carried over.
 - Snow that a handler has walked on costs 1 from then on, for everyone, unless that step is taken
   back. The dog leaves no trail.
-- Someone else's sniff, probe or dig doesn't stop a member from taking back a step.
+- A step is final once someone who used its trail can no longer take that back. That's the only way
+  that someone else's sniff, probe or dig stops a member from taking back a step.
 - How deep the snow is has no effect on scent, and nor has the ground between a pack and the dog.
 - A dug-up pack keeps smelling, and the game says how much of a reading comes from such packs.
 - A probe's strike doesn't make a reading spent. The debrief marks no reading as spent.

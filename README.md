@@ -46,7 +46,8 @@ Powder that the step trod firm is as deep as before. Press it again for the step
 Enter walked them. There's no redo.
 
 A step can go back until the turn ends, or that member sniffs, probes or digs. If it trod powder firm
-and someone else has stepped there since, they have to take their steps back first.
+and someone else has stepped there since, it can only go back after theirs. So a step is final once
+someone who used its trail can no longer take that back, as when they've sniffed, probed or dug since.
 
 ### Planning a move
 

@@ -91,6 +91,14 @@ test "a step that can't be taken back says why, and nothing else changes" {
   expect after[..20] == before[..20] and after[22..] == before[22..]
 }
 
+test "a step is final once someone who used its trail can't take that back" {
+  keys = "2hhh3hhh u"
+  expect news_after(keys) == "Ben has probed or dug since that step, so it can't be taken back."
+  expect news_after("{keys}2u")
+    == "Ana can't take that step back: Ben has since used the snow that it trod firm."
+  expect team_after("{keys}2u") == "I12 10, F12 2, F12 2"
+}
+
 test "u does nothing in a plan, the help, the quit question, the debrief or the menu" {
   last_step = "e".repeat(11) + "le"
   (into, out) =
