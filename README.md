@@ -84,6 +84,7 @@ The packs and the clues:
   lower or the pack's higher. In a hollow she gets at least twice as much, and anywhere else she gets
   none when she's two or more steps upwind of it. That scent drifts downwind at all, and the amounts,
   are only tested.
+- A reading is spent just when it's above 0, and no pack that's still buried had a share in it.
 - Every probe and dig is right about its square.
 - A sniff, a probe or a dig adds one clue, taken where that member stands. Nothing else adds a clue,
   and none is lost.
@@ -103,8 +104,8 @@ The orders, other than taking back a step:
   effort back.
 - A handler's step leaves that square firm. Of these orders, nothing else changes the snow.
 - The day is won just when every pack has been dug up. Otherwise it ends with the last turn.
-- Until then, only the clues tell you where the packs are. The same clues give the same helper map
-  and finds, wherever the packs really lie, and whatever the winds beyond the forecast.
+- Until then, only the clues tell you where the packs are. The same clues give the same helper map,
+  finds and spent readings, wherever the packs really lie, and whatever the winds beyond the forecast.
 
 Taking back a step:
 - Any step can be taken back at once, and that leaves the whole search exactly as it was before it.
@@ -121,9 +122,13 @@ The plans:
   sooner, or as soon with more effort left. That's over the snow as it lies, with each step taken as
   soon as it can be paid for.
 - The chance of scent, for a square and a wind, is the share of the placements that fit the clues in
-  which the dog would smell a pack that's still buried, rounded down.
-- The route and the dog's preview tell you nothing about the packs that the clues don't, and nothing
-  about the winds beyond the forecast.
+  which the dog would smell a pack that's still buried, rounded down. What dug-up packs would add is
+  the sum of what each of them sends there.
+- Her plan warns of a repeat just when some walk could put her on that square with the effort to sniff
+  in the turn that it shows, and she has already sniffed there in its wind. It tells her to wait just
+  when no walk could, and then gives the first turn in which one could, or nightfall if there's none.
+- The route, the dog's preview and its warnings tell you nothing about the packs that the clues don't,
+  and nothing about the winds beyond the forecast.
 - Opening a plan, moving its cursor and switching its wind all leave the search as it was.
 - Walking a plan never ends the turn or adds a clue, and at most one member moves or pays. That Enter
   follows the route, and that walking it takes the time that it says, are only tested.
@@ -139,13 +144,18 @@ These proofs don't rule out a crash, or say how long a count takes. They also le
 
 - The keys and the screens. Twelve whole days, four on each course, are played by keys beside a
   second, plain version of the rules. After each key, every square's signs, shade and yellow, the
-  labels, the side panel and the news are compared with it, and so is each page of the debrief.
+  readings' colors, the labels, the side panel and the news are compared with it, and so is each page
+  of the debrief.
 - That the screen gives nothing away, even in the reason for a refusal. Those days are played again
   with other packs that fit the same clues, and other winds beyond the forecast, and every frame has
   to be the same, with a plan open too.
 - That Enter does just what the marked steps would do by hand. Plans are opened all through those
   days, and their routes, clues, squares in play, chances and warnings are compared with the plain
   version. Remembering a goal is tested by examples.
+- That the news never promises a goal that's gone. Each such promise is tried, through four days of
+  random plans and orders.
+- That Alt does nothing, with each small letter, digit and Space, in the menu, the search, a plan, the
+  help, the question about quitting and the debrief.
 - That `u` leaves the turn as it would be if the step had never been taken. The plain version plays
   the turn again without it, in those days and in forty turns with the team crowded in a drift. The
   reasons for refusing, and the screens where `u` does nothing, are tested by examples.

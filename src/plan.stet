@@ -2,7 +2,7 @@
 import ./grid { Heading, Square }
 import ./ground { Ground }
 import ./helper
-import ./route { Route }
+import ./route { Route, Step }
 import ./scent { Sniff }
 import ./search { Search }
 import ./team { Role }
@@ -59,7 +59,31 @@ pub fn Plan.route_for(self, day: Search, role: Role) -> Route {
   route.find(day.terrain, day.team, role, @cursor())
 }
 
+// Whether some walk puts the dog on `nose` with the effort to sniff there in that turn.
+spec fn could_sniff(day: Search, nose: Square, turn: Int) -> Bool {
+  any steps: [Step] {
+    route.gets_ready(day.terrain, day.team, :dog, steps, nose, turn - day.turn, search.sniff_effort)
+  }
+}
+
 pub fn Plan.obstacle(self, day: Search) -> Obstacle? {
+  spec shown_turn = day.turn + Int(@shows_forecast)
+
+  // It warns of a repeat just when she could be there to sniff in that wind, and already has.
+  claim (result is some(:repeat))
+    == (could_sniff(day, @cursor(), min(shown_turn, day.turn_count() - 1))
+      and day.has_taken(@preview.sniff))
+
+  // She's only told to wait when she has to, and for no longer.
+  claim (result is some(:nightfall)) == not could_sniff(day, @cursor(), day.turn_count() - 1)
+  claim if result is some(:not_until(turn)) {
+    shown_turn < turn < day.turn_count()
+      and could_sniff(day, @cursor(), turn)
+      and not could_sniff(day, @cursor(), turn - 1)
+  }
+
+  claim if result is none { could_sniff(day, @cursor(), shown_turn) }
+
   arrival = @route_for(day, :dog).arrival
   first_turn = day.turn + arrival.turns_ahead + Int(arrival.effort < search.sniff_effort)
   if first_turn >= day.turn_count() { return :nightfall }
@@ -100,6 +124,9 @@ fn preview_of(day: Search, sniff: Sniff) -> Preview {
     fits.count(packs => smells_buried(day.terrain, sniff, packs, found)),
     fits.size,
   )
+
+  claim result.dug_up_scent
+    == found.sum(pack => scent.strength(day.terrain, sniff.air, pack, sniff.nose))
 
   smelled = day.squares_in_play().filter(square => sniff.points_from(day.terrain, square) > 0)
   prove every packs in fits {

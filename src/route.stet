@@ -51,6 +51,23 @@ spec fn Route.is_true(self, terrain: Ground, crew: Team, role: Role, goal: Squar
     and @arrival.effort == effort
 }
 
+// Whether these steps put a member on `goal` in time to have this much effort there, that many
+// turns ahead.
+pub spec fn gets_ready(
+  terrain: Ground,
+  crew: Team,
+  role: Role,
+  steps: [Step],
+  goal: Square,
+  turns_ahead: Int,
+  effort: Int,
+) -> Bool {
+  (turns, left) = timing(terrain, crew, role, steps)
+  leads(crew.member(role).square, steps, goal)
+    and turns <= turns_ahead
+    and effort <= if turns == turns_ahead { left } else { role.stamina }
+}
+
 // The route that arrives in the earliest turn, and then with the most effort left, over the snow as
 // it lies now. That isn't always the cheapest, since effort that a turn can't use is lost.
 pub fn find(terrain: Ground, crew: Team, role: Role, goal: Square) -> Route {

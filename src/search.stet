@@ -181,7 +181,16 @@ pub fn Search.dug_up_scent(self, sniff: Sniff) -> Int {
 
 // Whether this is a reading above 0 that the packs dug up so far account for in full.
 pub fn Search.is_spent(self, known: Clue) -> Bool {
+  // A true reading with some scent is spent just when no buried pack had a share in it.
+  claim if clue.fits(known, @terrain, @packs) and known is :reading(at, then, total) {
+    result
+      == (total > 0 and every pack in @packs {
+        dug_up(@log).has(pack) or scent.strength(@terrain, then, pack, at) == 0
+      })
+  }
+
   :reading(nose, air, points) = known else return false
+  proof accounts_for_all(@terrain, Sniff { nose, air }, @found(), @packs)
   points > 0 and points == @dug_up_scent(Sniff { nose, air })
 }
 
@@ -388,6 +397,20 @@ proof fn same_size_iff_same_squares(found: [Square], packs: [Square]) {
 
   pigeonhole(found, square => square, packs)
   if packs.all(pack => found.has(pack)) { pigeonhole(packs, pack => pack, found) }
+}
+
+// Some of the packs account for a whole reading just when the others add nothing to it.
+proof fn accounts_for_all(terrain: Ground, sniff: Sniff, found: [Square], packs: [Square]) {
+  require found.all_distinct(square => square), packs.all_distinct(pack => pack)
+  require every square in found { packs.has(square) }
+  claim (found.sum(pack => sniff.points_from(terrain, pack))
+      == packs.sum(pack => sniff.points_from(terrain, pack)))
+    == every pack in packs { found.has(pack) or sniff.points_from(terrain, pack) == 0 }
+
+  buried = packs.filter(pack => not found.has(pack))
+  prove is_permutation(packs, found + buried)
+  prove packs.sum(pack => sniff.points_from(terrain, pack))
+    == (found + buried).sum(pack => sniff.points_from(terrain, pack))
 }
 
 proof fn same_digs(a: [Entry], b: [Entry]) {
