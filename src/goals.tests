@@ -2,14 +2,15 @@
 // on the screen is put to the test.
 import random
 import ./app { App }
+import ./grid { Square }
 import ./screen { Game }
 import ./team { Role }
 
 fn news_in(take game: Game) -> Text { game.press("").text().lines()[20..22].join(" ").trim() }
 
-// The name of the square that the cursor is on after these keys.
-fn cursor_after(take game: Game, keys: Str) -> Text {
-  game.press(keys).text().lines()[18].cut(' ').0
+fn cursor_after(take game: Game, keys: Str) -> Square {
+  looks = screen.looks(game.press(keys))
+  Square(looks.find_where(look => look.is_reversed) else panic("there's no cursor"))
 }
 
 test "whenever the news says that p will pick up a goal, it does" {
@@ -22,7 +23,7 @@ test "whenever the news says that p will pick up a goal, it does" {
       news = news_in(game)
       if news.contains("p plans the rest") {
         role = Role.all.first_where(role => news.starts_with(role.title)) else panic("for whom?")
-        expect news.contains("go on to {cursor_after(game, "e{Int(role) + 1}p")}.")
+        expect news.contains("go on to {grid.name(cursor_after(game, "e{Int(role) + 1}p"))}.")
         promise_count += 1
       }
 
@@ -37,8 +38,8 @@ fn next_order(game: Game, edit rng: random.Rng) -> Text {
   others = ["h", "j", "k", "l", "u", "u", " ", "e", "m", "\t", "pp", "p\r"]
   if rng.chance(0.5) { return others[rng.below(others.size)] }
 
-  // A plan for a square that someone stands on, or for any other, by way of A1.
+  // A plan for a square that someone stands on, or for any other.
   occupied = game.day().team.member(Role.all[rng.below(3)]).square
-  goal = if rng.chance(0.5) { occupied } else { rng.below(192) }
-  "p{"hk".repeat(15)}{"l".repeat(goal % 16)}{"j".repeat(goal / 16)}\r"
+  goal = if rng.chance(0.5) { occupied } else { Square(rng.below(192)) }
+  "p{screen.keys_between(cursor_after(game, "p"), goal)}\r"
 }

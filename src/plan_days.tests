@@ -8,7 +8,7 @@ import ./grid { Square }
 import ./helper
 import ./referee { Referee }
 import ./scent
-import ./screen { Game, Look }
+import ./screen { Game, Look, keys_between }
 import ./wind { Wind }
 
 test "at any point of a day, a plan shows what the rules say, and Enter walks it" {
@@ -87,12 +87,6 @@ fn try_a_plan(game: Game, model: Referee, edit rng: Rng) {
   _ = planning.press("\r")
   _ = unplanned.press(keys_for_this_turn(model, path))
   expect planning.day() == unplanned.day()
-}
-
-fn keys_between(from: Square, to: Square) -> Text {
-  (east, south) = (to % 16 - from % 16, to / 16 - from / 16)
-  (if east < 0 { "h" } else { "l" }).repeat(east.abs())
-    + (if south < 0 { "k" } else { "j" }).repeat(south.abs())
 }
 
 // The squares from the start to the cursor, found by following the arrows backward.

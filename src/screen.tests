@@ -30,6 +30,12 @@ pub fn on_field_7(keys: Str) -> Frame {
   game.press("\r{keys}")
 }
 
+pub fn keys_between(from: Square, to: Square) -> Text {
+  (east, south) = (to % 16 - from % 16, to / 16 - from / 16)
+  (if east < 0 { "h" } else { "l" }).repeat(east.abs())
+    + (if south < 0 { "k" } else { "j" }).repeat(south.abs())
+}
+
 // How one square looks: its three characters, the color behind its sign, and what shows without
 // color.
 pub data Look { text: Text, background: tui.Color, is_underlined: Bool, is_reversed: Bool = false }
