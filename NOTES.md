@@ -53,6 +53,7 @@ None.
 - The member and the map that were chosen in a plan stay chosen when it closes.
 - The dog's preview uses the wind that the plan names, whichever turn she'd arrive in. Its chance of
   scent leaves out dug-up packs, but counts one that a probe has only struck.
+- The turn in which she can first sniff goes by the snow as it lies, so a new trail may bring it closer.
 - In a handler's plan, `w` switches nothing, and the nose map shows what the dog smells where she
   stands, in this turn's wind. Her preview keeps its wind until the plan closes.
 - A plan lists every clue that was taken on the cursor's square, newest first. A long list takes the
