@@ -42,9 +42,9 @@ fn main() {
   wait_for(terminal, edit screen, "Dog takes back a step, returns to I12")
 
   // After Alt-E, the plan is still open, in the same turn.
-  terminal.add("p\x1bek".bytes)
-  wait_for(terminal, edit screen, "The route costs 1. Dog arrives in turn 1")
-  terminal.add("p".bytes)
+  terminal.add("p\x1be2".bytes)
+  wait_for(terminal, edit screen, "The route costs 0. Ana arrives in turn 1 with 6 effort left.")
+  terminal.add("1p".bytes)
 
   // A whole day on the largest course, with a step and a sniff in each turn.
   terminal.add("k e".repeat(12).bytes)
