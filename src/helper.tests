@@ -1,10 +1,8 @@
 import random
 import ./course { Course }
 import ./referee { Referee }
+import ./samples { level, to_east }
 import ./wind { Wind }
-
-const level = Ground { heights: [3; square_count], snow: [:firm; square_count] }
-const to_east = Wind { toward: :east, force: :steady }
 
 // H6, which is far enough from the edges for a whole plume.
 const middle = 87

@@ -142,7 +142,7 @@ test "every clue is listed, up to the most that a square can have" {
     force: Force.all[turn / 8 + 1],
   })
 
-  day = Search.new(samples.day_with([]).terrain, [0, 1], winds, 0)
+  day = Search.new(samples.level, [0, 1], winds, 0)
   var game = Game(App { course: :puppy, field: 1, play: Play { day } })
   _ = game.press("2 d1")
   for turn in 1..=12 {
@@ -194,7 +194,7 @@ test "w switches her preview to the forecast and back" {
 
 test "a sniff is a repeat if an earlier turn's wind is forecast to come back" {
   winds = [samples.to_west, samples.to_east, samples.to_west]
-  day = Search.new(samples.day_with([]).terrain, [1, 3], winds, 0)
+  day = Search.new(samples.level, [1, 3], winds, 0)
   var game = Game(App { course: :puppy, field: 1, play: Play { day } })
   expect not game.press(" ep").text().contains("repeat")
   expect game.press("w").text().contains(each("refused as a repeat", "100% chance"))

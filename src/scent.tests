@@ -1,7 +1,5 @@
+import ./samples { level, to_east }
 import ./wind { Bearing }
-
-const level = Ground { heights: [3; grid.square_count], snow: [:firm; grid.square_count] }
-const to_east = Wind { toward: :east, force: :steady }
 
 fn square(x: Int, y: Int) -> Square { grid.at(x, y) else panic("it's off the field") }
 

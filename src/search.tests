@@ -1,26 +1,20 @@
-const level = Ground { heights: [3; grid.square_count], snow: [:firm; grid.square_count] }
-const to_west = Wind { toward: :west, force: :steady }
-const to_east = Wind { toward: :east, force: :steady }
-
-// The team is at A1, with packs at B1 and D1, and has two turns.
-fn short_day() -> Search { Search.new(level, [1, 3], [to_west, to_east], 0) }
-
-fn clues(day: Search) -> List<Clue> { day.log.map(entry => entry.clue) }
+// Each day here has two turns, with the team at A1 and packs at B1 and D1.
+import ./samples { day_with, to_east, to_west }
 
 test "the same square reads differently once the wind has shifted" {
-  var day = short_day()
+  var day = day_with([1, 3])
   expect day.forecast() == to_east
   day.sniff()
   expect day.team.member(:dog).effort == 7
   expect day.sniff() fails :already_known
   day.end_turn()
   day.sniff()
-  expect clues(day) == [:reading(0, to_west, 5 + 4), :reading(0, to_east, 1)]
+  expect day.clues() == [:reading(0, to_west, 5 + 4), :reading(0, to_east, 1)]
   expect day.forecast() is none
 }
 
 test "a probe strikes a pack, and only a dig recovers it" {
-  var day = short_day()
+  var day = day_with([1, 3])
   day.step(:ana, :east)
   day.check(:ana, :probe)
   expect day.found().is_empty() and day.map().verdict(1) == :certain
@@ -30,24 +24,24 @@ test "a probe strikes a pack, and only a dig recovers it" {
 }
 
 test "a pack can't be found twice, and still smells" {
-  var day = short_day()
+  var day = day_with([1, 3])
   day.step(:ana, :east)
   day.check(:ana, :shovel)
   day.step(:ben, :east)
   expect day.check(:ben, each(Tool.all)) fails :already_known
   day.sniff()
-  expect clues(day) == [:check(1, :shovel, true), :reading(0, to_west, 9)]
+  expect day.clues() == [:check(1, :shovel, true), :reading(0, to_west, 9)]
 }
 
 test "a square that was found empty isn't checked again" {
-  var day = short_day()
+  var day = day_with([1, 3])
   day.check(:ana, each(Tool.all))
   expect day.map().verdict(0) == :cleared
   expect day.check(:ben, each(Tool.all)) fails :already_known
 }
 
 test "the dog has no tools, and a tired handler can't dig" {
-  var day = short_day()
+  var day = day_with([1, 3])
   expect day.check(:dog, each(Tool.all)) fails :dog_cannot_do_that
   for _ in 0..3 { day.step(:ben, :east) }
   expect day.check(:ben, :shovel) fails :too_tired(4)
@@ -55,7 +49,7 @@ test "the dog has no tools, and a tired handler can't dig" {
 }
 
 test "the day is won with the last pack, even in the last turn" {
-  var day = short_day()
+  var day = day_with([1, 3])
   day.step(:ana, :east)
   day.check(:ana, :shovel)
   for _ in 0..3 { day.step(:ben, :east) }
@@ -67,7 +61,7 @@ test "the day is won with the last pack, even in the last turn" {
 }
 
 test "after the last turn, the packs are shown and nobody works on" {
-  var day = short_day()
+  var day = day_with([1, 3])
   day.end_turn()
   day.end_turn()
   expect day.outcome() == :out_of_time and day.revealed_packs() == [1, 3]
@@ -78,7 +72,7 @@ test "after the last turn, the packs are shown and nobody works on" {
 }
 
 test "the walk to a clue can't be taken back, but another member's can" {
-  var day = short_day()
+  var day = day_with([1, 3])
   for role in Role.all { day.step(role, :east) }
   worker = each(Role.all)
   if worker == :dog { day.sniff() } else { day.check(worker, each(Tool.all)) }
@@ -87,7 +81,7 @@ test "the walk to a clue can't be taken back, but another member's can" {
 }
 
 test "last turn's steps can't be taken back" {
-  var day = short_day()
+  var day = day_with([1, 3])
   day.step(:ana, :east)
   day.end_turn()
   expect day.take_back(:ana) fails :no_step_this_turn

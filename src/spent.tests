@@ -52,7 +52,7 @@ test "a reading that's only partly from dug-up packs isn't spent" {
 }
 
 test "the longest warnings and the widest spent reading fit on the screen" {
-  var terrain = samples.day_with([]).terrain
+  var terrain = samples.level
   terrain.heights[m12] = 0
   day = Search.new(terrain, [m12, 0], List.filled(12, samples.to_west), m12)
   var game = Game(App { course: :puppy, field: 1, play: Play { day } })

@@ -1,6 +1,8 @@
+import ./samples
+
 // From A1, the first row is firm, firm, powder, deep and deep.
 fn drifted() -> Ground {
-  var terrain = Ground { heights: [3; square_count], snow: [:firm; square_count] }
+  var terrain = samples.level
   terrain.snow[2] = :powder
   terrain.snow[3] = :deep
   terrain.snow[4] = :deep
