@@ -1,6 +1,5 @@
 // Plays whole days by the keys, and compares each page of the debrief with the referee's account.
 import extra/tui { Frame }
-import ./app { App }
 import ./course { Course }
 import ./helper { HelperMap }
 import ./referee { Note, Referee }
@@ -10,9 +9,8 @@ import ./screen { Game }
 test "each page of the debrief shows what its clue really did" {
   set_time_limit(120s)
   (course, field) = (each(Course.all), each(referee.sample_fields))
-  var model = Referee(course, field), game = Game(App { course, field })
+  var model = Referee(course, field), game = Game.on_field(course, field)
   var maps: List<HelperMap> = [model.map]
-  _ = game.press("\r")
   for key in model.keys_for_day(field) {
     model.press(key)
     _ = game.press("{key}")

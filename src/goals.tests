@@ -1,7 +1,6 @@
 // The news tells the truth about goals. Random plans are mixed with other orders, and each promise
 // on the screen is put to the test.
 import random
-import ./app { App }
 import ./grid { Square }
 import ./screen { Game }
 import ./team { Role }
@@ -17,8 +16,7 @@ test "whenever the news says that p will pick up a goal, it does" {
   set_time_limit(120s)
   var rng = random.new(1), promise_count = 0
   for field in 1..=4 {
-    var game = Game(App { course: :patrol, field: u32(field) })
-    _ = game.press("\r")
+    var game = Game.on_field(:patrol, u32(field))
     while game.day().outcome() is none {
       news = news_in(game)
       if news.contains("p plans the rest") {

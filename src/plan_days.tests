@@ -1,7 +1,6 @@
 // Opens plans all through whole days, and compares each with the referee's account.
 import random { Rng }
 import extra/tui { Frame }
-import ./app { App }
 import ./clue { Clue }
 import ./course { Course }
 import ./grid { Square }
@@ -14,8 +13,7 @@ import ./wind { Wind }
 test "at any point of a day, a plan shows what the rules say, and Enter walks it" {
   set_time_limit(120s)
   (course, field) = (each(Course.all), each(referee.sample_fields))
-  var model = Referee(course, field), game = Game(App { course, field }), rng = random.new(field)
-  _ = game.press("\r")
+  var model = Referee(course, field), game = Game.on_field(course, field), rng = random.new(field)
   for pressed, key in model.keys_for_day(field) {
     if pressed % 13 == 0 { try_a_plan(game, model, edit rng) }
     model.press(key)
@@ -28,8 +26,7 @@ test "at the end of each turn, her plans to go back to her last readings say wha
   set_time_limit(120s)
   var seen = Set<Text>()
   for field in referee.sample_fields {
-    var model = Referee(:patrol, field), game = Game(App { course: :patrol, field })
-    _ = game.press("\r")
+    var model = Referee(:patrol, field), game = Game.on_field(:patrol, field)
     for key in model.keys_for_day(field) {
       if key == 'e' { seen.extend(revisit_readings(game, model)) }
       model.press(key)

@@ -1,7 +1,5 @@
 import extra/tui { Frame }
-import ./app { App }
 import ./grid { Square }
-import ./play { Play }
 import ./samples
 import ./screen { Game, on_field_7 }
 import ./search { Search }
@@ -143,7 +141,7 @@ test "every clue is listed, up to the most that a square can have" {
   })
 
   day = Search.new(samples.level, [0, 1], winds, 0)
-  var game = Game(App { course: :puppy, field: 1, play: Play { day } })
+  var game = Game.of_day(day)
   _ = game.press("2 d1")
   for turn in 1..=12 {
     shown = game.press(" p").text()
@@ -195,7 +193,7 @@ test "w switches her preview to the forecast and back" {
 test "a sniff is a repeat if an earlier turn's wind is forecast to come back" {
   winds = [samples.to_west, samples.to_east, samples.to_west]
   day = Search.new(samples.level, [1, 3], winds, 0)
-  var game = Game(App { course: :puppy, field: 1, play: Play { day } })
+  var game = Game.of_day(day)
   expect not game.press(" ep").text().contains("repeat")
   expect game.press("w").text().contains(each("refused as a repeat", "100% chance"))
 }

@@ -1,5 +1,4 @@
 // Taking back a step, by the keys, on the Rescue exam's field 7. F12 is powder.
-import ./app { App }
 import ./screen { Game, on_field_7 }
 
 const f12 = 181
@@ -14,8 +13,8 @@ fn shows_powder_on_f12(keys: Str) -> Bool {
 
 // The square and the effort of the dog, Ana and Ben.
 fn team_after(keys: Str) -> Text {
-  var game = Game(App { course: :exam, field: 7 })
-  _ = game.press("\r{keys}")
+  var game = Game.on_field(:exam, 7)
+  _ = game.press(keys)
   members = Role.all.map(role => game.day().team.member(role))
   members.map(member => "{grid.name(member.square)} {member.effort}").join(", ")
 }

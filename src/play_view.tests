@@ -1,7 +1,6 @@
 // Plays whole days by the keys, and after each key compares the screen with the referee's account.
 import random
 import extra/tui { Frame }
-import ./app { App }
 import ./course { Course }
 import ./referee { Referee }
 import ./screen { Game, Look }
@@ -9,8 +8,8 @@ import ./screen { Game, Look }
 test "after every key of a day, the screen shows what the rules say" {
   set_time_limit(120s)
   (course, field) = (each(Course.all), each(referee.sample_fields))
-  var model = Referee(course, field), game = Game(App { course, field })
-  expect_screen(game.press("\r"), model)
+  var model = Referee(course, field), game = Game.on_field(course, field)
+  expect_screen(game.press(""), model)
   for key in model.keys_for_day(field) {
     before = copy model
     model.press(key)
@@ -26,9 +25,9 @@ test "after every key of a day, the screen shows what the rules say" {
 // In a whole day the team spreads out, and they seldom cross each other's fresh trails.
 test "as the team crowds through a drift, u leaves what the turn would be without that step" {
   set_time_limit(120s)
-  var start = Referee(:exam, 7), gathered = Game(App { course: :exam, field: 7 })
+  var start = Referee(:exam, 7), gathered = Game.on_field(:exam, 7)
   to_g12 = "hh2hh3hhe"
-  _ = gathered.press("\r{to_g12}")
+  _ = gathered.press(to_g12)
   for key in to_g12.chars { start.press(key) }
 
   keys = "hhhjkkkluuuuu112233 ".char_list()

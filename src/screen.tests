@@ -1,19 +1,34 @@
-// Runs the whole game on a terminal of 80 by 24, and reads the screen back as a player would.
+// Runs the whole game with no terminal, and reads the screen back as a player would.
 import extra/term_ui as ui
 import extra/tui { Frame, Style }
 import ./app { App }
 import ./clue { Clue }
+import ./course { Course, FieldNumber }
 import ./grid { Square }
 import ./ground { Ground, Snow }
 import ./helper { Verdict }
+import ./play { Play }
 import ./search { Search }
 import ./team { Role }
 import ./view
 import ./wind { Wind }
 
-pub type Game { state: App, session: ui.Session }
+pub type Game { pub readonly state: App, session: ui.Session }
 
+// The terminal is 80 by 24 until it's resized.
 pub fn Game.new(take state: App) -> Game { Game { state, session: ui.Session.new((80, 24)) } }
+
+// A new day, started from the menu.
+pub fn Game.on_field(course: Course, field: FieldNumber) -> Game {
+  var game = Game(App { course, field })
+  _ = game.press("\r")
+  game
+}
+
+// A day that the test has laid out itself.
+pub fn Game.of_day(take day: Search) -> Game {
+  Game(App { course: :puppy, field: 1, play: Play { day } })
+}
 
 // A comma stands for a pause. Esc needs one before another key, or the two are read as Alt.
 pub fn Game.press(edit self, keys: Str) -> Frame {
@@ -22,12 +37,23 @@ pub fn Game.press(edit self, keys: Str) -> Frame {
   @session.render((edit provider) => with ui.View = edit provider { view.show(edit state) })
 }
 
+// Presses one of the keys that the last screen listens for.
+pub fn Game.press_any(edit self, choice: Size) -> Frame {
+  events = @session.active_events()
+  @session.send_event(events[choice % events.size])
+  @press("")
+}
+
+pub fn Game.resize(edit self, columns: Int, rows: Int) { @session.resize((columns, rows)) }
+
+pub fn Game.has_quit(self) -> Bool { @session.has_quit() }
+
 pub fn Game.day(self) -> Search { @state.play?.day else panic("the menu is showing") }
 
 // The screen after these keys, on a new day on the Rescue exam's field 7. The team starts on I12.
 pub fn on_field_7(keys: Str) -> Frame {
-  var game = Game(App { course: :exam, field: 7 })
-  game.press("\r{keys}")
+  var game = Game.on_field(:exam, 7)
+  game.press(keys)
 }
 
 pub fn keys_between(from: Square, to: Square) -> Text {

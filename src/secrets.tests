@@ -2,11 +2,9 @@
 // clues, and other winds beyond the forecast, and every frame has to be just the same.
 import random { Rng }
 import extra/tui { Run }
-import ./app { App }
 import ./clue { Clue }
 import ./course { Course }
 import ./grid { Square }
-import ./play { Play }
 import ./referee { Referee }
 import ./scent
 import ./screen { Game }
@@ -18,7 +16,7 @@ test "two days with the same clues look the same, all day long" {
   (course, field) = (each(Course.all), each(referee.sample_fields))
   start = Referee(course, field)
   keys = start.keys_for_day(field)
-  var game = Game(App { course, field, play: Play { day: course.lay_out(field) } })
+  var game = Game.of_day(course.lay_out(field))
   var real = frames(edit game, [])
   var model = copy start, rng = random.new(field), twin_count = 0, twins_after_a_find = 0
   var rng_for_plans = random.new(field)
@@ -27,7 +25,7 @@ test "two days with the same clues look the same, all day long" {
     if key == 'e' or pressed == keys.size - 1 {
       packs = other_packs(model, edit rng)
       day = Search.new(start.terrain, packs, other_winds(model), start.squares[0])
-      var twin = Game(App { course, field, play: Play { day } }), planning = copy game
+      var twin = Game.of_day(day), planning = copy game
       for at, frame in frames(edit twin, keys[..pressed]) { expect (at, frame) == (at, real[at]) }
       plan = keys_for_plan(edit rng_for_plans)
       expect frames(edit twin, plan) == frames(edit planning, plan)

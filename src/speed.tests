@@ -1,7 +1,6 @@
 // The game doesn't freeze while the helper counts.
 import random
 import tasks
-import ./app { App }
 import ./clue { Clue }
 import ./referee { Referee }
 import ./scent
@@ -19,11 +18,11 @@ const one_preview = tasks.Limits { cpu: :total(75ms) }
 
 // On the exam's field 70, these leave the dog in a hollow, about to take one.
 const to_strong_reading =
-  "\r2l l l 3k j h 1kkkkkkkke2l l l 3k k l 1e2l k 3l j l 1e2k k3l l l1e2k j 3l h 1"
+  "2l l l 3k j h 1kkkkkkkke2l l l 3k k l 1e2l k 3l j l 1e2k k3l l l1e2k j 3l h 1"
 
 test "a strong reading after many probes doesn't hold up the keys" {
   set_time_limit(120s)
-  var game = Game(App { course: :exam, field: 70 })
+  var game = Game.on_field(:exam, 70)
   _ = game.press(to_strong_reading)
   shown = tasks.isolated(limits: one_clue, () => {
     var sniffing = copy game
@@ -35,7 +34,7 @@ test "a strong reading after many probes doesn't hold up the keys" {
 
 test "the cursor keeps up with a held key after a strong reading" {
   set_time_limit(120s)
-  var game = Game(App { course: :exam, field: 70 })
+  var game = Game.on_field(:exam, 70)
   _ = game.press("{to_strong_reading} ")
   for key in "pkkkhhhhhhhhjjjjjjjjjjjwlllllllllllllllkkkkkkkkhhhhhhh".chars {
     game = tasks.isolated(limits: one_held_key, () => {

@@ -1,6 +1,4 @@
 // What's said of scent from dug-up packs, on the Rescue exam's field 7. There's a pack at N12.
-import ./app { App }
-import ./play { Play }
 import ./samples
 import ./screen { Game, on_field_7 }
 import ./search { Search }
@@ -55,7 +53,7 @@ test "the longest warnings and the widest spent reading fit on the screen" {
   var terrain = samples.level
   terrain.heights[m12] = 0
   day = Search.new(terrain, [m12, 0], List.filled(12, samples.to_west), m12)
-  var game = Game(App { course: :puppy, field: 1, play: Play { day } })
+  var game = Game.of_day(day)
   (keys, warning) = each(
     ("pw", "That sniff would be refused as a repeat."),
     ("lllphhhw", "She can't sniff at M12 before nightfall."),

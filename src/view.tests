@@ -1,153 +1,153 @@
-// A Session runs the view with no terminal.
 import extra/tui { Frame }
 import ./course { Course }
 import ./grid { Square }
 import ./play { Play }
 import ./samples
+import ./screen { Game }
 import ./trainee
 
-fn app_with(packs: [Square]) -> App {
-  App { course: :puppy, field: 1, play: Play { day: samples.day_with(packs) } }
-}
+const b1_and_d1: List<Square> = [1, 3]
 
-fn render(edit session: ui.Session, edit state: App) -> Frame {
-  session.render((edit provider) => with ui.View = edit provider { show(edit state) })
+// The screen after these keys, on the small day from samples.tests.
+fn on_small_day(keys: Str, packs: [Square] = b1_and_d1) -> Frame {
+  var game = Game.of_day(samples.day_with(packs))
+  game.press(keys)
 }
-
-fn frame_after(take state: App, keys: Str) -> Frame {
-  var session = ui.Session.new((80, 24))
-  session.send_keys(keys)
-  render(edit session, edit state)
-}
-
-// The screen after these keys, on a day with packs at B1 and D1.
-fn screen_after(keys: Str) -> Text { frame_after(app_with([1, 3]), keys).text() }
 
 test "a search starts with the team together, the wind and the forecast" {
-  expect screen_after("").contains(
-    each(
-      " 1 Dab •  • ",
-      "Turn 1/2   Found 0/2",
-      "Wind ← steady, to W",
-      "Next → steady, to E",
-      "192 squares in play",
+  expect on_small_day("")
+    .text()
+    .contains(
+      each(
+        " 1 Dab •  • ",
+        "Turn 1/2   Found 0/2",
+        "Wind ← steady, to W",
+        "Next → steady, to E",
+        "192 squares in play",
+      )
     )
-  )
 }
 
 test "arrows and hjkl walk the selected member" {
-  screen = screen_after(each("\x1b[C\x1b[C\x1b[B\x1b[D\x1b[A", "lljhk"))
-  expect screen.contains(" 1 AB [D] • ") and screen.contains("[Dog] ●●●●●○○○○○ 5")
+  text = on_small_day(each("\x1b[C\x1b[C\x1b[B\x1b[D\x1b[A", "lljhk")).text()
+  expect text.contains(" 1 AB [D] • ") and text.contains("[Dog] ●●●●●○○○○○ 5")
 }
 
 test "Tab and the digits choose a member" {
-  expect screen_after(each("\t", "2")).contains("[Ana]")
-  expect screen_after(each("\t\t", "3")).contains("[Ben]")
-  expect screen_after(each("\t\t\t", "31")).contains("[Dog]")
+  expect on_small_day(each("\t", "2")).text().contains("[Ana]")
+  expect on_small_day(each("\t\t", "3")).text().contains("[Ben]")
+  expect on_small_day(each("\t\t\t", "31")).text().contains("[Dog]")
 }
 
 test "a shared badge shows who's selected" {
   (keys, badges) = each(("", "Dab"), ("2", "dAb"), ("3", "daB"), ("l2", "Ab  D "), ("l3", "aB  D "))
-  expect screen_after(keys).contains(" 1 {badges}")
+  expect on_small_day(keys).text().contains(" 1 {badges}")
 }
 
 test "Space sniffs or probes, and d digs" {
-  expect screen_after(" ").contains("The dog barks at A1: scent 9.")
-  expect screen_after("2l ").contains("Ana's probe strikes a pack at B1!")
-  expect screen_after("2l d").contains("Found 1/2")
+  expect on_small_day(" ").text().contains("The dog barks at A1: scent 9.")
+  expect on_small_day("2l ").text().contains("Ana's probe strikes a pack at B1!")
+  expect on_small_day("2l d").text().contains("Found 1/2")
 }
 
 test "a refusal says why" {
-  expect screen_after("d").contains("a job for Ana or Ben")
-  expect screen_after("k").contains("the edge of the training field")
-  expect screen_after("3llld").contains("Ben needs 4 effort")
-  expect screen_after("  ").contains("nothing new")
+  expect on_small_day("d").text().contains("a job for Ana or Ben")
+  expect on_small_day("k").text().contains("the edge of the training field")
+  expect on_small_day("3llld").text().contains("Ben needs 4 effort")
+  expect on_small_day("  ").text().contains("nothing new")
 }
 
 test "e ends the turn, and the last one comes with a warning" {
-  expect screen_after("2e")
+  expect on_small_day("2e")
+    .text()
     .contains(each("Turn 2/2", "Wind → steady", "Next nightfall", "last turn", "[Dog]"))
 }
 
 test "m goes round the layers" {
-  expect screen_after("m").contains(" 1 Dab 5  4  4  3  2  1 ")
-  expect screen_after("mmmm") == screen_after("")
+  expect on_small_day("m").text().contains(" 1 Dab 5  4  4  3  2  1 ")
+  expect on_small_day("mmmm").text() == on_small_day("").text()
 }
 
 // The dog sniffs, Ana digs up B1, and in the second turn Ben digs up D1.
 const winning_keys = " 2ld3llle3d"
 
 test "the last pack opens the debrief at the first clue" {
-  expect screen_after(winning_keys).contains(
-    each(
-      "All 2 packs found, in 2 of 2 turns.",
-      "Clue 1 of 3, the sharpest",
-      "5 from B1 + 4",
-      " 1 [D]■3  1 ■1 ",
+  expect on_small_day(winning_keys)
+    .text()
+    .contains(
+      each(
+        "All 2 packs found, in 2 of 2 turns.",
+        "Clue 1 of 3, the sharpest",
+        "5 from B1 + 4",
+        " 1 [D]■3  1 ■1 ",
+      )
     )
-  )
-  expect screen_after(winning_keys).contains("12  -  -  - ")
+  expect on_small_day(winning_keys).text().contains("12  -  -  - ")
 }
 
 test "the debrief steps through the clues, and stops at each end" {
-  expect screen_after(winning_keys + each("j", "l", "\x1b[B", "\x1b[C", "llllh", "hhl"))
+  expect on_small_day(winning_keys + each("j", "l", "\x1b[B", "\x1b[C", "llllh", "hhl"))
+    .text()
     .contains("Clue 2 of 3")
 }
 
 test "a lost day shows where the packs were, even with no clues" {
-  expect screen_after("eejl").contains(each("Still buried: B1, D1.", " 1  • ■•  • ■• ", "no clues"))
+  expect on_small_day("eejl")
+    .text()
+    .contains(each("Still buried: B1, D1.", " 1  • ■•  • ■• ", "no clues"))
 }
 
 test "the menu starts the course that was chosen" {
-  menu = App { course: :patrol, field: 7 }
-  expect frame_after(menu, "").text().contains("Rescue exam     5 packs")
-  expect frame_after(menu, "\r").text().contains("Found 0/3")
-  expect frame_after(menu, "\x1b[B\r").text().contains(each("Rescue exam, field 7", "Found 0/5"))
+  (keys, words) = each(
+    ("", "Rescue exam     5 packs"),
+    ("\r", "Found 0/3"),
+    ("\x1b[B\r", "Rescue exam, field 7"),
+    ("\x1b[B\r", "Found 0/5"),
+  )
+  var game = Game(App { course: :patrol, field: 7 })
+  expect game.press(keys).text().contains(words)
 }
 
 test "n leads from the debrief to a fresh field, and does nothing during a search" {
-  expect screen_after("een").contains(each("Enter start", "field 2"))
-  expect screen_after("een\r").contains("Turn 1/12")
-  expect screen_after("n") == screen_after("")
+  expect on_small_day("een").text().contains(each("Enter start", "field 2"))
+  expect on_small_day("een\r").text().contains("Turn 1/12")
+  expect on_small_day("n").text() == on_small_day("").text()
 }
 
 test "the help fits on the screen, and the search waits behind it" {
-  expect screen_after("?").contains(
-    each(
-      "Dig up every pack",
-      "u takes back a member's last step",
-      "someone used its trail.",
-      "in ten do.",
-      "p or Esc closes it.",
-      "strike or find.",
-      "? or Esc go back",
+  expect on_small_day("?")
+    .text()
+    .contains(
+      each(
+        "Dig up every pack",
+        "u takes back a member's last step",
+        "someone used its trail.",
+        "in ten do.",
+        "p or Esc closes it.",
+        "strike or find.",
+        "? or Esc go back",
+      )
     )
-  )
-  expect screen_after("?e l" + each("?", "\x1b")) == screen_after("")
+  expect on_small_day("?e l" + each("?", "\x1b")).text() == on_small_day("").text()
 }
 
 fn quits_after(keys: Str) -> Bool {
-  var state = app_with([1, 3]), session = ui.Session.new((80, 24))
-  session.send_keys(keys)
-  _ = render(edit session, edit state)
-  session.has_quit()
+  var game = Game.of_day(samples.day_with(b1_and_d1))
+  _ = game.press(keys)
+  game.has_quit()
 }
 
 test "q asks first only if a search would be lost" {
   expect quits_after(each("qy", "eeq"))
   expect not quits_after(each("q", "qny"))
-  expect screen_after("qe n") == screen_after("")
+  expect on_small_day("qe n").text() == on_small_day("").text()
 }
 
 test "whatever is typed, everything fits on the screen" (field: u32, choices: List<u8>) {
-  var state = App { course: :patrol, field }, session = ui.Session.new((80, 24))
-  state.start_day()
-  _ = render(edit session, edit state)
+  var game = Game.on_field(:patrol, field)
   for choice in choices {
-    events = session.active_events()
-    session.send_event(events[choice % events.size])
-    frame = render(edit session, edit state)
-    if session.has_quit() { return }
+    frame = game.press_any(choice)
+    if game.has_quit() { return }
     expect not frame.text().contains("…")
   }
 }
@@ -157,11 +157,11 @@ test "every page of a whole day's debrief fits on the screen" {
   var day = Course.exam.lay_out(u32(each(1..=3)))
   trainee.play_day(edit day)
   for index in 0..day.log.size {
-    state = App { course: :exam, field: 1, play: Play { day, debrief_clue: index } }
-    screen = frame_after(state, "").text()
-    expect screen.contains("Clue {index + 1} of")
-      and screen.contains("q quit")
-      and not screen.contains("…")
+    var game = Game(App { course: :exam, field: 1, play: Play { day, debrief_clue: index } })
+    text = game.press("").text()
+    expect text.contains("Clue {index + 1} of")
+      and text.contains("q quit")
+      and not text.contains("…")
   }
 }
 
@@ -177,18 +177,18 @@ test "the screen is the same wherever the packs are, as long as the clues are" (
   }
 
   // In one turn, the team can neither reach nor smell any of these.
-  expect frame_after(app_with([175, 190]), keys).runs()
-    == frame_after(app_with([143, 188]), keys).runs()
+  expect on_small_day(keys, [175, 190]).runs() == on_small_day(keys, [143, 188]).runs()
 }
 
 test "a terminal that's too small says so, and takes no orders" (columns: u8, rows: u8) {
-  var state = app_with([1, 3]), session = ui.Session.new((Int(columns), Int(rows)))
-  session.send_keys("e")
-  frame = render(edit session, edit state)
+  var game = Game.of_day(samples.day_with(b1_and_d1))
+  before = copy game.state
+  game.resize(columns, rows)
+  frame = game.press("e")
   is_large_enough = columns >= 80 and rows >= 24
   expect frame.text().contains("Turn 2/2") == is_large_enough
   if not is_large_enough {
-    expect state == app_with([1, 3])
+    expect game.state == before
     if columns >= 40 and rows >= 3 { expect frame.text().contains("80 by 24") }
   }
 }
