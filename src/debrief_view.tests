@@ -1,10 +1,9 @@
 // Plays whole days by the keys, and compares each page of the debrief with the referee's account.
-import extra/tui { Frame }
 import ./course { Course }
 import ./helper { HelperMap }
 import ./referee { Note, Referee }
 import ./scent
-import ./screen { Game }
+import ./screen { Game, Screen }
 
 test "each page of the debrief shows what its clue really did" {
   set_time_limit(120s)
@@ -17,24 +16,25 @@ test "each page of the debrief shows what its clue really did" {
   }
 
   for note in model.notes { maps.push(note.map) }
-  expect game.press("").text().lines()[1].trim() == headline_of(model)
+  expect game.press("").text_of(:heading).trim() == headline_of(model)
   for index, note in model.notes {
-    frame = game.press(if index == 0 { "" } else { "l" })
-    expect_field(frame, model, index, maps[index])
-    expect_row(frame, note, index == sharpest_of(maps))
-    expect_words(frame, model, note, maps[index])
+    shown = game.press(if index == 0 { "" } else { "l" })
+    expect_field(shown, model, index, maps[index])
+    expect_row(shown, note, index == sharpest_of(maps))
+    expect_words(shown, model, note, maps[index])
     praise = if index == sharpest_of(maps) { ", the sharpest of the day ◆" } else { "" }
-    expect frame.text().lines()[18].trim() == "Clue {index + 1} of {model.notes.size}{praise}"
+    expect shown.text_of(:clue_title) == "Clue {index + 1} of {model.notes.size}{praise}"
   }
 }
 
 test "a pack shows as dug up from its dig onward, and Tab skips the misses" {
   day = "l 3h h 2llllle2d" + "e".repeat(11)
   (keys, page) = each(("", 1), ("\t", 4), ("\t\t", 1), ("l\t", 4), ("\th", 3))
-  shown = screen.on_field_7(day + keys).text()
-  expect shown.contains("Clue {page} of 4") and shown.contains("Tab skip misses")
-  expect shown.lines()[14].contains("★!A") == (page == 4)
-  expect shown.lines()[14].contains("■") == (page != 4)
+  shown = screen.on_field_7(day + keys)
+  expect shown.shows("Clue {page} of 4") and shown.shows("Tab skip misses")
+  south_edge = shown.lines_of(:field)[grid.rows - 1]
+  expect south_edge.contains("★!A") == (page == 4)
+  expect south_edge.contains("■") == (page != 4)
 }
 
 test "Tab stops at a strike but not at an empty hole, and stays put if there's nowhere to go" {
@@ -46,7 +46,7 @@ test "Tab stops at a strike but not at an empty hole, and stays put if there's n
     ("2d3h h ", "l\t", "Clue 2 of 3"),
     ("", "\t", "no clues"),
   )
-  expect screen.on_field_7(day + "e".repeat(12) + keys).text().contains(words)
+  expect screen.on_field_7(day + "e".repeat(12) + keys).shows(words)
 }
 
 fn headline_of(model: Referee) -> Text {
@@ -75,8 +75,8 @@ fn is_newly_cleared(square: Square, note: Note, before: HelperMap) -> Bool {
   before.census.by_square[square] > 0 and note.map.census.by_square[square] == 0
 }
 
-fn expect_field(frame: Frame, model: Referee, page: Int, before: HelperMap) {
-  (looks, note) = (screen.looks(frame), model.notes[page])
+fn expect_field(shown: Screen, model: Referee, page: Int, before: HelperMap) {
+  (looks, note) = (shown.looks(), model.notes[page])
   for square in grid.all_squares {
     (is_new, has_pack) = (is_newly_cleared(square, note, before), model.packs.has(square))
     is_smelled =
@@ -108,16 +108,16 @@ fn expect_field(frame: Frame, model: Referee, page: Int, before: HelperMap) {
 }
 
 // The row that's picked out in the list of clues.
-fn expect_row(frame: Frame, note: Note, is_sharpest: Bool) {
+fn expect_row(shown: Screen, note: Note, is_sharpest: Bool) {
   squares_left = note.map.census.by_square.count(ways => ways > 0)
   row = "{note.turn + 1}  {screen.clue_row(note.clue)} {"{squares_left}".pad_start(3)}"
-  expect screen.side_highlight(frame) == row + if is_sharpest { " ◆" } else { "" }
+  expect shown.side_highlight() == row + if is_sharpest { " ◆" } else { "" }
 }
 
-fn expect_words(frame: Frame, model: Referee, note: Note, before: HelperMap) {
-  words = frame.text().lines()[19..23].map(line => line.trim()).join(" ").trim()
+fn expect_words(shown: Screen, model: Referee, note: Note, before: HelperMap) {
+  words = shown.text_of(:story)
   expect words.starts_with(screen.clue_sentence(note.role, note.clue))
-  expect frame.text().lines()[17].contains("could smell the yellow")
+  expect shown.text_of(:yellow_key).contains("could smell the yellow")
     == (note.clue is :reading(_, _, _))
   expect words.ends_with(effect_of(note, before))
   if note.clue is :reading(nose, air, points) {

@@ -5,10 +5,8 @@ import ./grid { Square }
 import ./screen { Game }
 import ./team { Role }
 
-fn news_in(take game: Game) -> Text { game.press("").text().lines()[20..22].join(" ").trim() }
-
 fn cursor_after(take game: Game, keys: Str) -> Square {
-  looks = screen.looks(game.press(keys))
+  looks = game.press(keys).looks()
   Square(looks.find_where(look => look.is_reversed) else panic("there's no cursor"))
 }
 
@@ -18,7 +16,7 @@ test "whenever the news says that p will pick up a goal, it does" {
   for field in 1..=4 {
     var game = Game.on_field(:patrol, u32(field))
     while game.day().outcome() is none {
-      news = news_in(game)
+      news = game.press("").text_of(:news)
       if news.contains("p plans the rest") {
         role = Role.all.first_where(role => news.starts_with(role.title)) else panic("for whom?")
         expect news.contains("go on to {grid.name(cursor_after(game, "e{Int(role) + 1}p"))}.")

@@ -1,13 +1,12 @@
 // Opens plans all through whole days, and compares each with the referee's account.
 import random { Rng }
-import extra/tui { Frame }
 import ./clue { Clue }
 import ./course { Course }
 import ./grid { Square }
 import ./helper
 import ./referee { Referee }
 import ./scent
-import ./screen { Game, Look, keys_between }
+import ./screen { Game, Look, Screen, keys_between }
 import ./wind { Wind }
 
 test "at any point of a day, a plan shows what the rules say, and Enter walks it" {
@@ -47,7 +46,7 @@ fn revisit_readings(game: Game, take model: Referee) -> List<Text> {
     for shown_turn in model.turn..min(model.turn + 2, 12) {
       var planning = copy game
       keys = "1p{keys_between(model.here(), known.square())}{"w".repeat(shown_turn - model.turn)}"
-      line: Text = planning.press(keys).text().lines()[21]
+      line = planning.press(keys).text_of(:remarks)
       expect line == remarks(model, known.square(), shown_turn)
       lines.push(line)
     }
@@ -68,19 +67,19 @@ fn try_a_plan(game: Game, model: Referee, edit rng: Rng) {
 
   var planning = copy game, unplanned = copy game
   before = unplanned.press("")
-  frame =
+  shown =
     planning.press("p{keys_between(model.here(), cursor)}{if shows_forecast { "w" } else { "" }}")
-  expect not frame.text().contains("…")
+  expect not shown.shows("…")
   expect planning.day() == game.day()
 
   shown_turn = model.turn + Int(shows_forecast)
   air = model.winds[shown_turn]
-  path = marked_path(screen.looks(frame), model.here(), cursor)
-  expect_field(screen.looks(frame), screen.looks(before), model, cursor, air)
-  expect_square(frame, model, cursor)
-  expect_journey(frame, model, path)
-  if model.selected == :dog { expect_preview(frame, model, cursor, air) }
-  expect frame.text().lines()[21] == remarks(model, cursor, shown_turn)
+  path = marked_path(shown.looks(), model.here(), cursor)
+  expect_field(shown.looks(), before.looks(), model, cursor, air)
+  expect_square(shown, model, cursor)
+  expect_journey(shown, model, path)
+  if model.selected == :dog { expect_preview(shown, model, cursor, air) }
+  expect shown.text_of(:remarks) == remarks(model, cursor, shown_turn)
   _ = planning.press("\r")
   _ = unplanned.press(keys_for_this_turn(model, path))
   expect planning.day() == unplanned.day()
@@ -125,9 +124,8 @@ fn signs_in(look: Look) -> Text {
     .join("")
 }
 
-fn expect_square(frame: Frame, model: Referee, cursor: Square) {
-  text = frame.text()
-  line = text.lines()[18]
+fn expect_square(shown: Screen, model: Referee, cursor: Square) {
+  line = shown.text_of(:under_cursor)
   expect line.starts_with("{grid.name(cursor)} is ")
     and line.contains("at height {model.terrain.heights[cursor]}. ")
   expect line.ends_with(screen.odds_ending(model.map.verdict(cursor), model.is_dug_up(cursor)))
@@ -142,11 +140,11 @@ fn expect_square(frame: Frame, model: Referee, cursor: Square) {
     "{what} turn {note.turn + 1}"
   })
 
-  listed = screen.side_lines(frame).filter(row => row.contains(" turn "))
+  listed = shown.side_lines().filter(row => row.contains(" turn "))
   expect listed.map(row => row.words().list().join(" ")) == rows
 }
 
-fn expect_journey(frame: Frame, model: Referee, path: [Square]) {
+fn expect_journey(shown: Screen, model: Referee, path: [Square]) {
   var turn = model.turn, left = model.efforts[Int(model.selected)]
   for square in path[1..] {
     if model.price_of(square) > left { (turn, left) = (turn + 1, [10, 6, 6][Int(model.selected)]) }
@@ -160,11 +158,11 @@ fn expect_journey(frame: Frame, model: Referee, path: [Square]) {
     ", but night falls first."
   }
 
-  expect frame.text().lines()[19]
+  expect shown.text_of(:journey)
     == "The route costs {path[1..].sum(square => model.price_of(square))}{ending}"
 }
 
-fn expect_preview(frame: Frame, model: Referee, cursor: Square, air: Wind) {
+fn expect_preview(shown: Screen, model: Referee, cursor: Square, air: Wind) {
   smelled = grid.all_squares.filter(square => {
     scent.strength(model.terrain, air, square, cursor) > 0
       and model.map.census.by_square[square] > 0
@@ -176,7 +174,7 @@ fn expect_preview(frame: Frame, model: Referee, cursor: Square, air: Wind) {
   scented =
     all - helper.survey(model.terrain, model.clues() + misses, model.packs.size).placements()
   squares = smelled.size.with_noun("square", "squares")
-  expect frame.text().contains(
+  expect shown.shows(
     "{screen.wind_words(air)}: she'd smell {squares} in play, {100 * scented / all}% chance"
   )
 }

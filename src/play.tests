@@ -3,13 +3,7 @@ import ./screen { Game, on_field_7 }
 
 const f12 = 181
 
-fn text_after(keys: Str) -> Text { on_field_7(keys).text() }
-
-fn news_after(keys: Str) -> Text { text_after(keys).lines()[20] }
-
-fn shows_powder_on_f12(keys: Str) -> Bool {
-  screen.looks(on_field_7(keys))[f12].text.ends_with("~")
-}
+fn shows_powder_on_f12(keys: Str) -> Bool { on_field_7(keys).looks()[f12].text.ends_with("~") }
 
 // The square and the effort of the dog, Ana and Ben.
 fn team_after(keys: Str) -> Text {
@@ -23,15 +17,17 @@ test "u takes back one step at a time, until there are none" {
   expect team_after("kk") == "I10 8, I12 6, I12 6"
   expect team_after("kku") == "I11 9, I12 6, I12 6"
   expect team_after(each("kkuu", "kkuuu")) == "I12 10, I12 6, I12 6"
-  expect news_after("kku") == "Dog takes back a step, returns to I11 and gets 1 effort back."
-  expect news_after("kkuuu") == "Dog has no step to take back in this turn."
+  expect on_field_7("kku").text_of(:news)
+    == "Dog takes back a step, returns to I11 and gets 1 effort back."
+  expect on_field_7("kkuuu").text_of(:news) == "Dog has no step to take back in this turn."
 }
 
 test "powder that the step trod firm is powder again" {
   expect team_after("2hhh") == "I12 10, F12 2, I12 6"
   expect team_after("2hhhu") == "I12 10, G12 4, I12 6" and shows_powder_on_f12("2hhhu")
-  expect news_after("2hhhu") == "Ana takes back a step, returns to G12 and gets 2 effort back."
-  expect text_after("2hhhu1phhhh").contains(each("E12 is at", "The route costs 5."))
+  expect on_field_7("2hhhu").text_of(:news)
+    == "Ana takes back a step, returns to G12 and gets 2 effort back."
+  expect on_field_7("2hhhu1phhhh").shows(each("E12 is at", "The route costs 5."))
 }
 
 test "snow that was already firm stays firm" {
@@ -46,19 +42,19 @@ test "the steps that Enter walked go back one at a time, and the goal is kept" {
   walk = "2phhhhhhh\r"
   expect team_after(walk) == "I12 10, D12 0, I12 6"
   expect team_after("{walk}u") == "I12 10, E12 1, I12 6"
-  expect text_after("{walk}up").contains(each("\nB12 is ", "The route costs 6."))
+  expect on_field_7("{walk}up").shows(each("\nB12 is ", "The route costs 6."))
 }
 
 test "u neither reaches a goal nor brings one back" {
-  expect text_after("2hhhhpllll\ruuuuukp").contains(each("\nI12 is ", "The route costs 1."))
-  expect text_after("2phhhhhhh\re2hhup").contains("\nC12 is ")
+  expect on_field_7("2hhhhpllll\ruuuuukp").shows(each("\nI12 is ", "The route costs 1."))
+  expect on_field_7("2phhhhhhh\re2hhup").shows("\nC12 is ")
 }
 
 test "a refusal, another map, the help and a plan don't lose the step" {
   keys = "ljm?u\x1b,pu\x1b,"
   expect team_after(keys) == "J12 9, I12 6, I12 6"
   expect team_after("{keys}u") == "I12 10, I12 6, I12 6"
-  expect text_after("{keys}u").contains("What a pack on each square would add")
+  expect on_field_7("{keys}u").shows("What a pack on each square would add")
 }
 
 test "work that's refused doesn't lose the step" {
@@ -73,7 +69,7 @@ test "work that's refused doesn't lose the step" {
 test "a step after a sniff goes back, and the reading stays" {
   expect team_after(" l") == "J12 6, I12 6, I12 6"
   expect team_after(" lu") == "I12 7, I12 6, I12 6"
-  expect text_after(" lu").contains("I12 ↓ scent 0")
+  expect on_field_7(" lu").shows("I12 ↓ scent 0")
 }
 
 test "a step that can't be taken back says why, and nothing else changes" {
@@ -85,15 +81,16 @@ test "a step that can't be taken back says why, and nothing else changes" {
     ("3ld", "Ben has probed or dug since that step, so it can't be taken back."),
     ("2hhh3hhhh2", "Ana can't take that step back: Ben has since used the snow that it trod firm."),
   )
-  (before, after) = (on_field_7(keys).runs(), on_field_7("{keys}u").runs())
-  expect news_after("{keys}u") == reason
-  expect after[..20] == before[..20] and after[22..] == before[22..]
+  (before, after) = (on_field_7(keys), on_field_7("{keys}u"))
+  expect after.text_of(:news) == reason
+  expect after.runs_without(:news) == before.runs_without(:news)
 }
 
 test "a step is final once someone who used its trail can't take that back" {
   keys = "2hhh3hhh u"
-  expect news_after(keys) == "Ben has probed or dug since that step, so it can't be taken back."
-  expect news_after("{keys}2u")
+  expect on_field_7(keys).text_of(:news)
+    == "Ben has probed or dug since that step, so it can't be taken back."
+  expect on_field_7("{keys}2u").text_of(:news)
     == "Ana can't take that step back: Ben has since used the snow that it trod firm."
   expect team_after("{keys}2u") == "I12 10, F12 2, F12 2"
 }

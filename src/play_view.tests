@@ -1,9 +1,8 @@
 // Plays whole days by the keys, and after each key compares the screen with the referee's account.
 import random
-import extra/tui { Frame }
 import ./course { Course }
 import ./referee { Referee }
-import ./screen { Game, Look }
+import ./screen { Game, Look, Screen }
 
 test "after every key of a day, the screen shows what the rules say" {
   set_time_limit(120s)
@@ -13,12 +12,12 @@ test "after every key of a day, the screen shows what the rules say" {
   for key in model.keys_for_day(field) {
     before = copy model
     model.press(key)
-    frame = game.press("{key}")
-    expect frame.text().contains("step through the clues") == model.is_over()
+    shown = game.press("{key}")
+    expect shown.shows("step through the clues") == model.is_over()
     if model.is_over() { break }
-    expect_screen(frame, model)
-    if model.notes.size > before.notes.size { expect_news(frame, before, model) }
-    if key == 'u' { expect_news_of_u(frame, before, model) }
+    expect_screen(shown, model)
+    if model.notes.size > before.notes.size { expect_news(shown, before, model) }
+    if key == 'u' { expect_news_of_u(shown, before, model) }
   }
 }
 
@@ -37,10 +36,10 @@ test "as the team crowds through a drift, u leaves what the turn would be withou
     for _ in 0..40 {
       (key, before) = (keys[rng.below(keys.size)], copy model)
       model.press(key)
-      frame = game.press("{key}")
-      expect_screen(frame, model)
-      if key == 'u' { expect_news_of_u(frame, before, model) }
-      news.add(frame.text().lines()[20])
+      shown = game.press("{key}")
+      expect_screen(shown, model)
+      if key == 'u' { expect_news_of_u(shown, before, model) }
+      news.add(shown.text_of(:news))
     }
   }
 
@@ -51,39 +50,40 @@ test "as the team crowds through a drift, u leaves what the turn would be withou
   }
 }
 
-fn expect_screen(frame: Frame, model: Referee) {
-  for square, look in screen.looks(frame) { expect_square(look, model, Square(square)) }
+fn expect_screen(shown: Screen, model: Referee) {
+  for square, look in shown.looks() { expect_square(look, model, Square(square)) }
 
-  lines = frame.text().lines()
-  expect lines[1].trim_end()
+  expect shown.text_of(:heading)
     .ends_with("Turn {model.turn + 1}/12   Found {model.found_count()}/{model.packs.size}")
-  expect screen.side_lines(frame).filter(line => line != "") == side_of(model)
+  expect shown.side_lines().filter(line => line != "") == side_of(model)
   height = model.terrain.heights[model.here()]
   lie = if height == 0 { "in a hollow" } else { "at height {height}" }
-  expect lines[19].starts_with("{model.selected.title} is on {grid.name(model.here())}, {lie}. ")
-  expect lines[19].trim_end()
-    .ends_with(screen.odds_ending(model.map.verdict(model.here()), model.is_dug_up(model.here())))
-  expect_labels(frame, model)
-  if model.layer == 2 { expect_leads(frame, model) }
+  underfoot = shown.text_of(:underfoot)
+  expect underfoot.starts_with("{model.selected.title} is on {grid.name(model.here())}, {lie}. ")
+  expect underfoot.ends_with(
+    screen.odds_ending(model.map.verdict(model.here()), model.is_dug_up(model.here()))
+  )
+  expect_labels(shown, model)
+  if model.layer == 2 { expect_leads(shown, model) }
 }
 
 // On the readings map, a number is red just when a buried pack has a share in it.
-fn expect_leads(frame: Frame, model: Referee) {
+fn expect_leads(shown: Screen, model: Referee) {
   for square in grid.all_squares {
     if model.squares.has(square) { continue }
     points = sign_on(model, square).to_int() else continue
     latest = model.notes.last_where(note => note.clue.square() == square) else panic("no reading")
     is_lead = points > 0 and not model.is_spent(latest.clue)
-    expect screen.ink_at(frame, square) == if is_lead { screen.red_ink } else { screen.black_ink }
+    expect shown.ink_at(square) == if is_lead { screen.red_ink } else { screen.black_ink }
   }
 }
 
 // What tells the player how to read the field, and what each order costs.
-fn expect_labels(frame: Frame, model: Referee) {
-  lines = frame.text().lines()
-  expect lines[2].starts_with("    A  B  C  D  E  F  G  H  I  J  K  L  M  N  O  P")
-  for row in 1..=12 {
-    expect lines[2 + row].pad_end(3).starts_with("{row} ".pad_start(3))
+fn expect_labels(shown: Screen, model: Referee) {
+  expect shown.text_of(:column_letters)
+    .starts_with("    A  B  C  D  E  F  G  H  I  J  K  L  M  N  O  P")
+  for row, line in shown.lines_of(:field) {
+    expect line.pad_end(3).starts_with("{row + 1} ".pad_start(3))
   }
 
   (tab, legend) = [
@@ -92,9 +92,11 @@ fn expect_labels(frame: Frame, model: Referee) {
     ("Readings", "The latest reading"),
     ("Heights", "The height of each square"),
   ][model.layer]
-  expect frame.runs()[1].filter(run => run.style.reverse).map(run => run.text) == [" {tab} "]
-  expect lines[16].starts_with(legend)
-  expect lines[17].contains("∪ hollow   ~ powder (2 effort)   ≈ deep powder (3 effort)")
+  expect shown.runs_of(:heading)[0].filter(run => run.style.reverse).map(run => run.text)
+    == [" {tab} "]
+  expect shown.text_of(:map_key).starts_with(legend)
+  expect shown.text_of(:ground_key)
+    .contains("∪ hollow   ~ powder (2 effort)   ≈ deep powder (3 effort)")
 
   prices = if model.selected == :dog {
     "sniff (3 effort)"
@@ -102,8 +104,9 @@ fn expect_labels(frame: Frame, model: Referee) {
     "probe (1 effort)   d dig (4 effort)"
   }
 
-  expect lines[22].starts_with("Arrows walk   u take back a step   Space ")
-  expect lines[22].trim_end().ends_with(prices)
+  orders = shown.lines_of(:key_lines)[0]
+  expect orders.starts_with("Arrows walk   u take back a step   Space ")
+  expect orders.ends_with(prices)
 }
 
 fn expect_square(look: Look, model: Referee, square: Square) {
@@ -166,8 +169,8 @@ fn side_of(model: Referee) -> List<Text> {
 fn is_open(model: Referee, square: Square) -> Bool { model.map.census.by_square[square] > 0 }
 
 // The message about a new clue.
-fn expect_news(frame: Frame, before: Referee, model: Referee) {
-  message = frame.text().lines()[20..22].map(line => line.trim()).join(" ")
+fn expect_news(shown: Screen, before: Referee, model: Referee) {
+  message = shown.text_of(:news)
   fresh = model.notes[before.notes.size].clue
   expect message.starts_with(screen.clue_sentence(model.selected, fresh))
 
@@ -182,9 +185,9 @@ fn expect_news(frame: Frame, before: Referee, model: Referee) {
   }
 }
 
-fn expect_news_of_u(frame: Frame, before: Referee, model: Referee) {
+fn expect_news_of_u(shown: Screen, before: Referee, model: Referee) {
   refund = model.efforts[Int(model.selected)] - before.efforts[Int(model.selected)]
-  message = frame.text().lines()[20]
+  message = shown.text_of(:news)
   expect message.starts_with("{model.selected.title} takes back a step") == (refund > 0)
   expect refund == 0
     or message.ends_with("{grid.name(model.here())} and gets {refund} effort back.")

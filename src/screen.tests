@@ -1,6 +1,8 @@
 // Runs the whole game with no terminal, and reads the screen back as a player would.
+//
+// It ends with the tests' own wording of the screen, which mustn't borrow the game's.
 import extra/term_ui as ui
-import extra/tui { Frame, Style }
+import extra/tui { Frame, Run, Style }
 import ./app { App }
 import ./clue { Clue }
 import ./course { Course, FieldNumber }
@@ -31,14 +33,15 @@ pub fn Game.of_day(take day: Search) -> Game {
 }
 
 // A comma stands for a pause. Esc needs one before another key, or the two are read as Alt.
-pub fn Game.press(edit self, keys: Str) -> Frame {
+pub fn Game.press(edit self, keys: Str) -> Screen {
   for burst in keys.split(',') { @session.send_keys(burst) }
   edit state = @state
-  @session.render((edit provider) => with ui.View = edit provider { view.show(edit state) })
+  frame = @session.render((edit provider) => with ui.View = edit provider { view.show(edit state) })
+  Screen { frame }
 }
 
 // Presses one of the keys that the last screen listens for.
-pub fn Game.press_any(edit self, choice: Size) -> Frame {
+pub fn Game.press_any(edit self, choice: Size) -> Screen {
   events = @session.active_events()
   @session.send_event(events[choice % events.size])
   @press("")
@@ -51,7 +54,7 @@ pub fn Game.has_quit(self) -> Bool { @session.has_quit() }
 pub fn Game.day(self) -> Search { @state.play?.day else panic("the menu is showing") }
 
 // The screen after these keys, on a new day on the Rescue exam's field 7. The team starts on I12.
-pub fn on_field_7(keys: Str) -> Frame {
+pub fn on_field_7(keys: Str) -> Screen {
   var game = Game.on_field(:exam, 7)
   game.press(keys)
 }
@@ -62,21 +65,67 @@ pub fn keys_between(from: Square, to: Square) -> Text {
     + (if south < 0 { "k" } else { "j" }).repeat(south.abs())
 }
 
+// What the terminal showed after a key.
+pub type Screen { frame: Frame }
+
+// The rows that each part of a screen takes up. Those down to `key_lines` are in the same place on
+// any screen that has them.
+pub table Part   | top: Size | height: Size {
+  heading        | 1         | 1
+  column_letters | 2         | 1
+  field          | 3         | 12
+  side           | 2         | 14
+  map_key        | 16        | 1
+  ground_key     | 17        | 1
+  key_lines      | 22        | 2
+  // The search.
+  underfoot      | 19        | 1
+  news           | 20        | 2
+  // A plan.
+  under_cursor   | 18        | 1
+  journey        | 19        | 1
+  remarks        | 21        | 1
+  // The debrief.
+  yellow_key     | 17        | 1
+  clue_title     | 18        | 1
+  story          | 19        | 4
+}
+
+pub fn Screen.text(self) -> Text { @frame.text() }
+
+pub fn Screen.shows(self, words: Str) -> Bool { @text().contains(words) }
+
+pub fn Screen.lines_of(self, part: Part) -> List<Text> {
+  @text().lines()[part.top..][..part.height].map(line => copy line)
+}
+
+// What a part says, on one line.
+pub fn Screen.text_of(self, part: Part) -> Text { @lines_of(part).join(" ").trim_end() }
+
+// Each row's text and styles. Compare these to tell whether two screens look just the same.
+pub fn Screen.runs(self) -> List<List<Run>> { @frame.runs() }
+
+pub fn Screen.runs_of(self, part: Part) -> List<List<Run>> { @runs()[part.top..][..part.height] }
+
+pub fn Screen.runs_without(self, part: Part) -> List<List<Run>> {
+  rows = @runs()
+  rows[..part.top] + rows[part.top + part.height..]
+}
+
 // How one square looks: its three characters, the color behind its sign, and what shows without
 // color.
 pub data Look { text: Text, background: tui.Color, is_underlined: Bool, is_reversed: Bool = false }
 
-const field_top = 3
 const field_left = 3
 const side_left = 53
 
-fn cells_in(row: [tui.Run]) -> List<(Char, Style)> {
+fn cells_in(row: [Run]) -> List<(Char, Style)> {
   row.flat_map(run => run.text.char_list().map(char => (char, run.style)))
 }
 
 // One for each square.
-pub fn looks(frame: Frame) -> List<Look> {
-  frame.runs()[field_top..field_top + 12].flat_map(runs => {
+pub fn Screen.looks(self) -> List<Look> {
+  @runs_of(:field).flat_map(runs => {
     cells = cells_in(runs)
     List.filled_by(16, x => {
       [(left, _), (middle, style), (right, _)] = cells[field_left + 3 * x..][..3] else never
@@ -91,8 +140,8 @@ pub fn looks(frame: Frame) -> List<Look> {
 }
 
 // The color of a square's sign, and whether it's bold.
-pub fn ink_at(frame: Frame, square: Square) -> (tui.Color, Bool) {
-  (_, style) = cells_in(frame.runs()[field_top + square / 16])[field_left + 3 * (square % 16) + 1]
+pub fn Screen.ink_at(self, square: Square) -> (tui.Color, Bool) {
+  (_, style) = cells_in(@runs_of(:field)[square / 16])[field_left + 3 * (square % 16) + 1]
   (style.color, style.bold)
 }
 
@@ -100,15 +149,15 @@ pub const black_ink: (tui.Color, Bool) = (:numbered(16), false)
 pub const red_ink: (tui.Color, Bool) = (:numbered(124), true)
 
 // The lines to the right of the field, and of the key that a plan has below it.
-pub fn side_lines(frame: Frame) -> List<Text> {
-  frame.text().lines()[field_top - 1..field_top + 13].map(line => {
+pub fn Screen.side_lines(self) -> List<Text> {
+  @lines_of(:side).map(line => {
     line.char_list()[min(side_left, line.char_count())..].map(char => "{char}").join("").trim()
   })
 }
 
 // What's picked out to the right of the field.
-pub fn side_highlight(frame: Frame) -> Text {
-  cells = frame.runs()[field_top..field_top + 12].flat_map(runs => {
+pub fn Screen.side_highlight(self) -> Text {
+  cells = @runs_of(:field).flat_map(runs => {
     row = cells_in(runs)
     copy row[min(side_left, row.size)..]
   })
