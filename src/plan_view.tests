@@ -1,14 +1,9 @@
+// Examples of what a plan shows. goals.tests has those of Enter, and plan_days.tests whole days.
 import ./grid { Square }
 import ./samples
 import ./screen { Game, Screen, on_field_7 }
 import ./search { Search }
 import ./wind { Bearing, Force, Wind }
-
-fn look_at(shown: Screen, name: Str) -> screen.Look {
-  square =
-    grid.all_squares.find_where(square => grid.name(square) == name) else panic("no such square")
-  shown.looks()[square]
-}
 
 test "a plan prices a route for each member, and closes without a trace" {
   keys = "p" + each("k", "\x1b[A").repeat(5)
@@ -25,7 +20,7 @@ test "the quickest route is marked beside the helper's signs" {
   shown = on_field_7("2phhhkkkkkkkk")
   expect shown.shows("The route costs 17. Ana arrives in turn 3 with 1 effort left.")
   expect ["E6", "E5", "E4", "F4"].map(
-    name => look_at(shown, name).text.char_list()[..2].map(char => "{char}").join("")
+    name => shown.look_at(name).text.char_list()[..2].map(char => "{char}").join("")
   ) == ["↑•", "↑•", "→•", "(•"]
 }
 
@@ -63,59 +58,6 @@ test "a plan takes no orders, and waits behind the help and the question about q
 test "m, ? and q still work in a plan" {
   (keys, words) = each(("pmmm", "The height of each"), ("p?", "Dig up every"), ("pq", "Call off"))
   expect on_field_7(keys).shows(words)
-}
-
-const ana_to_b12 = "2phhhhhhh"
-
-test "Enter walks as far as this turn allows, and p picks up the rest" {
-  planned = on_field_7(ana_to_b12)
-  expect planned.shows("The route costs 11. Ana arrives in turn 2 with 1 effort left.")
-  expect ["C", "D", "E", "F", "G", "H"].all(
-    letter => look_at(planned, "{letter}12").text.starts_with("←•")
-  )
-
-  stopped = on_field_7("{ana_to_b12}\r")
-  for words in [
-    "Ana is on D12",
-    "[Ana] ○○○○○○ 0",
-    "Turn 1/12",
-    "p plan",
-    "Ana stops at D12, too tired to go on to B12.",
-  ] {
-    expect stopped.shows(words)
-  }
-
-  expect not look_at(planned, "F12").text.ends_with(" ")
-    and look_at(stopped, "F12").text.ends_with(" ")
-
-  resumed = on_field_7("{ana_to_b12}\re2p").text()
-  expect resumed.contains("\nB12 is ") and resumed.contains("The route costs 5.")
-  expect on_field_7("{ana_to_b12}\re2p\r").shows("[Ana] ●○○○○○ 1")
-  expect on_field_7("{ana_to_b12}\re2p\r").runs() == on_field_7("2hhhhhe2hh").runs()
-}
-
-test "Enter still walks when night falls first" {
-  expect on_field_7("e".repeat(11) + "{ana_to_b12}\r").shows(each("Ana is on D12", "Turn 12/12"))
-}
-
-test "a goal is kept until it's reached or replaced" {
-  (keys, cursor) = each(
-    ("p\r", "B12"),
-    ("pkk\x1b,", "B12"),
-    ("e2k e2", "B12"),
-    ("3pk\r2", "B12"),
-    ("3", "I12"),
-    ("e2hhe2k", "B11"),
-    ("e2p\re2k", "B11"),
-    ("pkk\r", "B10"),
-    ("pll\re2k", "D11"),
-    ("e2pllk\re2k", "D10"),
-  )
-  expect on_field_7("{ana_to_b12}\r{keys}p").shows("\n{cursor} is ")
-}
-
-test "choosing a member in a plan doesn't move the cursor to their goal" {
-  expect on_field_7("{ana_to_b12}\r1pk2").shows("\nI11 is ")
 }
 
 // The dog sniffs at J12, and then Ana and Ben each probe twice.
@@ -233,16 +175,4 @@ test "her plan says if night falls before she can sniff" {
   expect on_field_7("{on_p12}k").text_of(:remarks) == "She can't sniff at P11 before nightfall."
   expect on_field_7("{on_p12}kw").text_of(:remarks)
     == "She can't sniff at P11 before nightfall. There's no forecast in the last turn."
-}
-
-test "Enter on a member's own square says that they stay, and names the goal that it drops" {
-  dropped = "{ana_to_b12}\rpll\r"
-  expect on_field_7(dropped).text_of(:news) == "Ana stays on D12, and is no longer heading for B12."
-  expect on_field_7("{dropped}e2p").shows("\nD12 is ")
-  expect on_field_7("{dropped}e2p\r").text_of(:news) == "Ana stays on D12."
-}
-
-test "Enter also drops a goal that u has put the member back on" {
-  expect on_field_7("2hhhhpllll\ruuuuup\r").text_of(:news)
-    == "Ana stays on I12, and is no longer heading for I12."
 }

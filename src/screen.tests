@@ -139,6 +139,12 @@ pub fn Screen.looks(self) -> List<Look> {
   })
 }
 
+pub fn Screen.look_at(self, name: Str) -> Look {
+  square =
+    grid.all_squares.find_where(square => grid.name(square) == name) else panic("no such square")
+  @looks()[square]
+}
+
 // The color of a square's sign, and whether it's bold.
 pub fn Screen.ink_at(self, square: Square) -> (tui.Color, Bool) {
   (_, style) = cells_in(@runs_of(:field)[square / 16])[field_left + 3 * (square % 16) + 1]

@@ -1,5 +1,7 @@
 // Taking back a step, by the keys, on the Rescue exam's field 7. F12 is powder.
+import ./grid
 import ./screen { Game, on_field_7 }
+import ./team { Role }
 
 const f12 = 181
 
@@ -38,16 +40,10 @@ test "snow that was already firm stays firm" {
 
 test "only the selected member goes back" { expect team_after("2h3ll2u") == "I12 10, I12 6, K12 4" }
 
-test "the steps that Enter walked go back one at a time, and the goal is kept" {
+test "the steps that Enter walked go back one at a time" {
   walk = "2phhhhhhh\r"
   expect team_after(walk) == "I12 10, D12 0, I12 6"
   expect team_after("{walk}u") == "I12 10, E12 1, I12 6"
-  expect on_field_7("{walk}up").shows(each("\nB12 is ", "The route costs 6."))
-}
-
-test "u neither reaches a goal nor brings one back" {
-  expect on_field_7("2hhhhpllll\ruuuuukp").shows(each("\nI12 is ", "The route costs 1."))
-  expect on_field_7("2phhhhhhh\re2hhup").shows("\nC12 is ")
 }
 
 test "a refusal, another map, the help and a plan don't lose the step" {
