@@ -49,6 +49,12 @@ test "Tab stops at a strike but not at an empty hole, and stays put if there's n
   expect screen.on_field_7(day + "e".repeat(12) + keys).shows(words)
 }
 
+test "End and Home go to the last clue and the first" {
+  at_end = "l 3h h 2llllle2d{"e".repeat(11)}\x1b[F"
+  expect screen.on_field_7(at_end).text_of(:clue_title) == "Clue 4 of 4, the sharpest of the day ◆"
+  expect screen.on_field_7("{at_end}\x1b[H").text_of(:clue_title) == "Clue 1 of 4"
+}
+
 fn headline_of(model: Referee) -> Text {
   missed = model.packs.filter(pack => not model.is_dug_up(pack))
   if missed.is_empty() {
@@ -111,7 +117,8 @@ fn expect_field(shown: Screen, model: Referee, page: Int, before: HelperMap) {
 fn expect_row(shown: Screen, note: Note, is_sharpest: Bool) {
   squares_left = note.map.census.by_square.count(ways => ways > 0)
   row = "{note.turn + 1}  {screen.clue_row(note.clue)} {"{squares_left}".pad_start(3)}"
-  expect shown.side_highlight() == row + if is_sharpest { " ◆" } else { "" }
+  expect shown.side_text_where(:field, style => style.reverse)
+    == row + if is_sharpest { " ◆" } else { "" }
 }
 
 fn expect_words(shown: Screen, model: Referee, note: Note, before: HelperMap) {

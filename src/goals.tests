@@ -38,6 +38,15 @@ test "Enter still walks when night falls first" {
   expect on_field_7("e".repeat(11) + "{ana_to_b12}\r").shows(each("Ana is on D12", "Turn 12/12"))
 }
 
+test "in the last turn the goal is kept, but the news promises no next turn" {
+  stopped = "e".repeat(11) + "{ana_to_b12}\r"
+  expect on_field_7(stopped).text_of(:news) == "Ana stops at D12, too tired to go on to B12."
+
+  reopened = on_field_7("{stopped}p")
+  expect reopened.text_of(:under_cursor).starts_with("B12 is ")
+  expect reopened.text_of(:journey) == "The route costs 5, but night falls first."
+}
+
 test "a goal is kept until it's reached or replaced" {
   (keys, cursor) = each(
     ("p\r", "B12"),

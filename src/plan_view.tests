@@ -70,7 +70,8 @@ test "a plan lists its square's clues, even those that newer ones have pushed of
     ("phk", ["1 clue at I11", "x no strike        turn 1"]),
     ("ph", ["0 clues at I12", ""]),
   )
-  expect on_field_7(sniff_and_probes + keys).side_lines()[8..10].join("|") == rows.join("|")
+  expect on_field_7(sniff_and_probes + keys).side_lines(:clue_list).first_items(2).join("|")
+    == rows.join("|")
 }
 
 test "every clue is listed, up to the most that a square can have" {
@@ -143,6 +144,38 @@ test "in the last turn, w only says that there's no forecast" {
   expect after.text_of(:remarks)
     == "{before.text_of(:remarks)} There's no forecast in the last turn.".trim()
   expect after.runs_without(:remarks) == before.runs_without(:remarks)
+}
+
+test "anyone's plan says that there's no forecast, until it closes" {
+  asked = "e".repeat(11) + "2pw"
+  expect on_field_7(asked + each("", "\x1b[A", "\x1b[A1")).text_of(:remarks)
+    == "There's no forecast in the last turn."
+  expect on_field_7("{asked}\x1b[A1pp").text_of(:remarks) == ""
+}
+
+test "only the dog's plan moves the nose map to the cursor, and offers w" {
+  (keys, points, key_ending, offer) = each(
+    ("", "(2)", "where the dog is now", ""),
+    ("1", "(6)", "at the cursor", "   w forecast"),
+    ("1w", "(6)", "at the cursor", "   w this turn's wind"),
+  )
+  shown = on_field_7("m2p" + "\x1b[A".repeat(5) + keys)
+  expect shown.look_at("I7").text == points
+  expect shown.text_of(:map_key).ends_with(key_ending)
+  expect shown.lines_of(:key_lines) == [
+    "Arrows move the cursor   Enter walk the route{offer}",
+    "Tab or 1-3 who   p or Esc close   m map   ? help   q quit",
+  ]
+}
+
+test "a hollow is named under the cursor and underfoot, and a walk that arrives has no news" {
+  to_n6 = "plllllkkkkkk"
+  expect on_field_7(to_n6).text_of(:under_cursor).starts_with("N6 is a hollow, at height 0.")
+  expect on_field_7("{to_n6}\r").text_of(:underfoot).starts_with("Dog is on N7,")
+
+  arrived = on_field_7("{to_n6}\rep\r")
+  expect arrived.text_of(:underfoot).starts_with("Dog is on N6, in a hollow.")
+  expect arrived.text_of(:news) == ""
 }
 
 test "a sniff that has to wait for a later wind isn't called a repeat" {

@@ -50,6 +50,13 @@ test "as the team crowds through a drift, u leaves what the turn would be withou
   }
 }
 
+test "the clue list has the newest first, and dims those of earlier turns" {
+  shown = screen.on_field_7(" e ")
+  (newer, older) = ("I12 ← scent 1    turn 2", "I12 ↓ scent 0    turn 1")
+  expect shown.side_lines().filter(line => line.contains("scent")) == [newer, older]
+  expect shown.side_text_where(:clue_list, style => style.dim) == older
+}
+
 fn expect_screen(shown: Screen, model: Referee) {
   for square, look in shown.looks() { expect_square(look, model, Square(square)) }
 

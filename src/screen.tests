@@ -75,6 +75,7 @@ pub table Part   | top: Size | height: Size {
   column_letters | 2         | 1
   field          | 3         | 12
   side           | 2         | 14
+  clue_list      | 10        | 6
   map_key        | 16        | 1
   ground_key     | 17        | 1
   key_lines      | 22        | 2
@@ -110,6 +111,13 @@ pub fn Screen.runs_of(self, part: Part) -> List<List<Run>> { @runs()[part.top..]
 pub fn Screen.runs_without(self, part: Part) -> List<List<Run>> {
   rows = @runs()
   rows[..part.top] + rows[part.top + part.height..]
+}
+
+// A larger screen that's blank but for this one.
+pub fn Screen.placed_on(self, size: (Int, Int), column: Size, row: Size) -> Screen {
+  var frame = Frame.new(size)
+  frame.put_frame(column, row, @frame)
+  Screen { frame }
 }
 
 // How one square looks: its three characters, the color behind its sign, and what shows without
@@ -154,21 +162,21 @@ pub fn Screen.ink_at(self, square: Square) -> (tui.Color, Bool) {
 pub const black_ink: (tui.Color, Bool) = (:numbered(16), false)
 pub const red_ink: (tui.Color, Bool) = (:numbered(124), true)
 
-// The lines to the right of the field, and of the key that a plan has below it.
-pub fn Screen.side_lines(self) -> List<Text> {
-  @lines_of(:side).map(line => {
+// What a part's rows have to the right of the field.
+pub fn Screen.side_lines(self, part: Part = :side) -> List<Text> {
+  @lines_of(part).map(line => {
     line.char_list()[min(side_left, line.char_count())..].map(char => "{char}").join("").trim()
   })
 }
 
-// What's picked out to the right of the field.
-pub fn Screen.side_highlight(self) -> Text {
-  cells = @runs_of(:field).flat_map(runs => {
+// The text to the right of the field that has such a style.
+pub fn Screen.side_text_where(self, part: Part, is_wanted: fn(Style) -> Bool) -> Text {
+  cells = @runs_of(part).flat_map(runs => {
     row = cells_in(runs)
     copy row[min(side_left, row.size)..]
   })
 
-  cells.filter(((_, style)) => style.reverse).map(((char, _)) => "{char}").join("").trim()
+  cells.filter(((_, style)) => is_wanted(style)).map(((char, _)) => "{char}").join("").trim()
 }
 
 // How a square with nobody on it should look, with a sign of up to two characters.

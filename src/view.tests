@@ -105,6 +105,13 @@ test "n leads from the debrief to a fresh field, and does nothing during a searc
   expect on_small_day("n").text() == on_small_day("").text()
 }
 
+test "field 0 comes after the last one" {
+  var game = Game.on_field(:puppy, 4_294_967_295)
+  expect game.press("e".repeat(12) + "n").shows(each("Puppy class, field 0", "Enter start"))
+  expect game.press("\r").shows(each("Puppy class, field 0", "Turn 1/12"))
+  expect game.day() == Course.puppy.lay_out(0)
+}
+
 test "the help fits on the screen, and the search waits behind it" {
   expect on_small_day("?").shows(
     each(
@@ -178,4 +185,16 @@ test "a terminal that's too small says so, and takes no orders" (columns: u8, ro
     expect game.state == before
     if columns >= 40 and rows >= 3 { expect shown.shows("80 by 24") }
   }
+}
+
+test "a plan waits while the terminal is too small, and is centered on a large one" {
+  var game = Game.on_field(:exam, 7)
+  before = game.press("p" + "\x1b[A".repeat(5) + "w")
+  game.resize(79, 24)
+  expect game.press("\re").shows("80 by 24")
+  game.resize(80, 24)
+  expect game.press("").runs() == before.runs()
+
+  game.resize(100, 30)
+  expect game.press("").runs() == before.placed_on((100, 30), column: 10, row: 3).runs()
 }
