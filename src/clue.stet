@@ -1,20 +1,18 @@
 // What the team can learn about the packs.
 import ./grid { Square }
 import ./ground { Ground }
-import ./scent
-import ./wind { Wind }
+import ./scent { Sniff }
 
 pub type Tool = probe | shovel
 
 pub type Clue =
-  | reading(nose: Square, air: Wind, points: Int)
+  | reading(sniff: Sniff, points: Int)
   | check(square: Square, tool: Tool, has_pack: Bool)
 
 // Whether packs on these squares would have given this clue.
 pub spec fn fits(clue: Clue, terrain: Ground, packs: [Square]) -> Bool {
   match clue {
-    :reading(nose, air, points) =>
-      packs.sum(pack => scent.strength(terrain, air, pack, nose)) == points
+    :reading(sniff, points) => packs.sum(pack => sniff.points_from(terrain, pack)) == points
     :check(square, _, has_pack) => packs.has(square) == has_pack
   }
 }
@@ -26,7 +24,7 @@ pub spec fn all_fit(clues: [Clue], terrain: Ground, packs: [Square]) -> Bool {
 // Where the clue was taken.
 pub fn Clue.square(self) -> Square {
   match self {
-    :reading(nose, _, _) => nose
+    :reading(sniff, _) => sniff.nose
     :check(square, _, _) => square
   }
 }

@@ -1,6 +1,6 @@
 import ./clue { Tool }
 import ./referee { Referee }
-import ./scent
+import ./scent { Sniff }
 import ./team { Role }
 import ./trainee
 
@@ -22,7 +22,7 @@ test "a field that was passed on is still the same day" {
 
   // Nearly any change to how scent travels changes this total.
   readings = day.winds.flat_map(
-    air => grid.all_squares.map(nose => scent.reading(day.terrain, air, grid.all_squares, nose))
+    air => grid.all_squares.map(nose => Sniff { nose, air }.reading(day.terrain, grid.all_squares))
   )
   expect readings.sum() == 115_715
 }

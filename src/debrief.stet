@@ -3,7 +3,6 @@ import ./grid { Square }
 import ./ground { Ground }
 import ./helper { HelperMap }
 import ./report
-import ./scent
 import ./search { Entry, Search }
 
 // One clue, and the helper map as it stood just before it.
@@ -23,7 +22,7 @@ pub fn Narrowing.clears(self, square: Square) -> Bool {
 
 // Whether this clue is a reading that a pack on the square would have added to.
 pub fn Narrowing.smells(self, terrain: Ground, square: Square) -> Bool {
-  @entry.clue is :reading(nose, air, _) and scent.strength(terrain, air, square, nose) > 0
+  @entry.clue is :reading(sniff, _) and sniff.points_from(terrain, square) > 0
 }
 
 // Whether one of these clues is the dig that got the pack out.
@@ -49,9 +48,9 @@ pub fn next_notable(steps: [Narrowing], from: Size) -> Size {
 // What was found, and for a reading, which packs it really came from.
 pub fn Narrowing.story(self, day: Search, packs: [Square]) -> Text {
   finding = report.finding(@entry)
-  :reading(nose, air, _) = @entry.clue else return finding
+  :reading(sniff, _) = @entry.clue else return finding
   shares = packs.filter_map(pack => {
-    points = scent.strength(day.terrain, air, pack, nose)
+    points = sniff.points_from(day.terrain, pack)
     if points > 0 { some("{points} from {grid.name(pack)}") } else { none }
   })
 
@@ -61,7 +60,7 @@ pub fn Narrowing.story(self, day: Search, packs: [Square]) -> Text {
     "That was {shares.join(" + ")}."
   }
 
-  "{finding} Wind {air.describe()}. {sources}"
+  "{finding} Wind {sniff.air.describe()}. {sources}"
 }
 
 // What the clue did to the helper map.

@@ -27,7 +27,7 @@ pub fn show(day: Search, packs: [Square], edit selected: Size) {
     })
   })
 
-  is_reading = step?.entry.clue is some(:reading(_, _, _))
+  is_reading = step?.entry.clue is some(:reading(_, _))
   ui.label("")
   ui.label("- cleared by this clue   • 1-9 ! still open   ■ buried pack   ★ dug up")
   ui.label(if is_reading { "The dog could smell the yellow, underlined squares" } else { "" })

@@ -2,7 +2,6 @@
 import ./course { Course }
 import ./helper { HelperMap }
 import ./referee { Note, Referee }
-import ./scent
 import ./screen { Game, Screen }
 
 test "each page of the debrief shows what its clue really did" {
@@ -85,8 +84,7 @@ fn expect_field(shown: Screen, model: Referee, page: Int, before: HelperMap) {
   (looks, note) = (shown.looks(), model.notes[page])
   for square in grid.all_squares {
     (is_new, has_pack) = (is_newly_cleared(square, note, before), model.packs.has(square))
-    is_smelled =
-      note.clue is :reading(nose, air, _) and scent.strength(model.terrain, air, square, nose) > 0
+    is_smelled = note.clue is :reading(sniff, _) and sniff.points_from(model.terrain, square) > 0
     expect looks[square].is_reversed == has_pack and looks[square].is_underlined == is_smelled
     if has_pack {
       is_out = model.clues().find(:check(square, :shovel, true)) is some(dig) and dig <= page
@@ -125,15 +123,15 @@ fn expect_words(shown: Screen, model: Referee, note: Note, before: HelperMap) {
   words = shown.text_of(:story)
   expect words.starts_with(screen.clue_sentence(note.role, note.clue))
   expect shown.text_of(:yellow_key).contains("could smell the yellow")
-    == (note.clue is :reading(_, _, _))
+    == (note.clue is :reading(_, _))
   expect words.ends_with(effect_of(note, before))
-  if note.clue is :reading(nose, air, points) {
+  if note.clue is :reading(sniff, points) {
     shares = model.packs
-      .map(pack => (scent.strength(model.terrain, air, pack, nose), grid.name(pack)))
+      .map(pack => (sniff.points_from(model.terrain, pack), grid.name(pack)))
       .filter(((share, _)) => share > 0)
       .map(((share, name)) => "{share} from {name}")
     sources = if points == 0 { "No plume reached her." } else { "That was {shares.join(" + ")}." }
-    expect words.contains("scent {points}. Wind {screen.wind_words(air)}. {sources}")
+    expect words.contains("scent {points}. Wind {screen.wind_words(sniff.air)}. {sources}")
   }
 }
 

@@ -5,7 +5,6 @@ import ./ground { Ground }
 import ./placements {
   Census, Equation, PerSquare, all_placements, as_listed, is_placement, satisfies, weigh,
 }
-import ./scent
 
 pub type Verdict =
   | cleared
@@ -180,13 +179,11 @@ fn to_equation(known: Clue, terrain: Ground) -> Equation {
 
   var weights: PerSquare = [0; square_count]
   match known {
-    :reading(nose, air, points) => {
+    :reading(sniff, points) => {
       for pack in 0..square_count {
-        invariant every done in 0..pack {
-          weights[done] == scent.strength(terrain, air, done, nose)
-        }
+        invariant every done in 0..pack { weights[done] == sniff.points_from(terrain, done) }
 
-        weights[pack] = scent.strength(terrain, air, pack, nose)
+        weights[pack] = sniff.points_from(terrain, pack)
       }
 
       Equation { weights, total: points }

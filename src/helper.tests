@@ -2,10 +2,12 @@ import random
 import ./course { Course }
 import ./referee { Referee }
 import ./samples { level, to_east }
-import ./wind { Wind }
+import ./scent { Sniff }
+import ./wind
 
 // H6, which is far enough from the edges for a whole plume.
 const middle = 87
+const in_the_middle = Sniff { nose: middle, air: to_east }
 
 test "with no clues, nothing is cleared" {
   map = survey(level, [], 3)
@@ -14,20 +16,20 @@ test "with no clues, nothing is cleared" {
 }
 
 test "no scent clears the ground upwind, and says nothing of what's downwind" {
-  map = survey(level, [:reading(middle, to_east, 0)], 3)
+  map = survey(level, [:reading(in_the_middle, 0)], 3)
   expect map.verdict(middle - each(0..=6)) == :cleared
   expect map.verdict(middle - 7) is :open(_) and map.verdict(middle + 2) is :open(_)
 }
 
 test "a strong reading may be two weak plumes, so their squares stay open" {
-  clues: List<Clue> = [:reading(middle, to_east, 6)]
+  clues: List<Clue> = [:reading(in_the_middle, 6)]
   expect survey(level, clues, 1).verdict(middle) == :certain
   expect survey(level, clues, 1).squares_left() == 1
   expect survey(level, clues, 2).verdict(middle - 4) is :open(_)
 }
 
 test "a weak reading clears the squares that would have smelled stronger" {
-  map = survey(level, [:reading(middle, to_east, 2)], 3)
+  map = survey(level, [:reading(in_the_middle, 2)], 3)
   expect map.verdict(middle - 4) == :cleared and map.verdict(middle - 5) is :open(_)
 }
 
@@ -38,11 +40,11 @@ test "a probe settles its square, and the last strike clears all the rest" {
   expect survey(level, clues, 2).squares_left() == 2
 }
 
-type Question = sniff(Square, Wind) | probe(Square)
+type Question = sniff(Sniff) | probe(Square)
 
 fn answer(question: Question, terrain: Ground, packs: [Square]) -> Clue {
   match question {
-    :sniff(nose, air) => :reading(nose, air, scent.reading(terrain, air, packs, nose))
+    :sniff(sniff) => :reading(sniff, sniff.reading(terrain, packs))
     :probe(square) => :check(square, :probe, packs.has(square))
   }
 }
@@ -54,7 +56,11 @@ test "the map agrees with trying every pair of squares" {
   questions = List.filled_by(rng.between(1, 12), _ => {
     square = Square(rng.below(square_count))
     air = wind.generate(edit rng).shifted(edit rng)
-    if rng.chance(0.8) { Question.sniff(square, air) } else { Question.probe(square) }
+    if rng.chance(0.8) {
+      Question.sniff(Sniff { nose: square, air })
+    } else {
+      Question.probe(square)
+    }
   })
 
   clues = questions.map(question => answer(question, terrain, packs))
@@ -78,7 +84,7 @@ type Sums = List<Int>
 
 fn sums_for(square: Square, terrain: Ground, clues: [Clue]) -> Sums {
   [1] + clues.map(known => match known {
-    :reading(nose, air, _) => scent.strength(terrain, air, square, nose)
+    :reading(sniff, _) => sniff.points_from(terrain, square)
     :check(checked, _, _) => Int(checked == square)
   })
 }
@@ -105,7 +111,7 @@ fn tallies(squares: [Sums], goal: Sums) -> List<Map<Sums, Int>> {
 // count comes from pairing the tally of the squares before it with that of the squares after it.
 fn census_by_tallies(terrain: Ground, clues: [Clue], pack_count: Int) -> Census {
   goal: Sums = [pack_count] + clues.map(known => match known {
-    :reading(_, _, points) => points
+    :reading(_, points) => points
     :check(_, _, has_pack) => Int(has_pack)
   })
 

@@ -32,9 +32,9 @@ pub fn Layer.marks(self, day: Search, sniff: Sniff) -> List<Mark> {
 fn reading_marks(day: Search) -> List<Mark> {
   var marks = List.filled(grid.square_count, Mark.blank)
   for entry in day.log {
-    if entry.clue is :reading(nose, _, points) {
+    if entry.clue is :reading(sniff, points) {
       is_lead = points > 0 and not day.is_spent(entry.clue)
-      marks[nose] = :sign("{points}", if is_lead { :warm } else { :plain })
+      marks[sniff.nose] = :sign("{points}", if is_lead { :warm } else { :plain })
     }
   }
 
@@ -48,7 +48,7 @@ fn with_checks(take marks: List<Mark>, day: Search) -> List<Mark> {
       :check(square, _, false) => marks[square] = :sign("x", :plain)
       :check(square, :probe, true) => marks[square] = :sign("!", :warm)
       :check(square, :shovel, true) => marks[square] = :sign("★", :good)
-      :reading(_, _, _) => {}
+      :reading(_, _) => {}
     }
   }
 

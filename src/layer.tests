@@ -1,7 +1,7 @@
 import ./samples
 
 fn first_marks(layer: Layer, day: Search) -> Text {
-  marks = layer.marks(day, Sniff { nose: day.team.member(:dog).square, air: day.wind() })
+  marks = layer.marks(day, day.sniff_here())
   marks[..8].map(mark => if mark is :sign(text, _) { text } else { "_" }).join("")
 }
 

@@ -107,9 +107,7 @@ pub proof fn gives_nothing_away(a: Search, b: Search, open: Plan, role: Role) {
 }
 
 spec fn smells_buried(terrain: Ground, sniff: Sniff, packs: [Square], found: [Square]) -> Bool {
-  any pack in packs {
-    not found.has(pack) and scent.strength(terrain, sniff.air, pack, sniff.nose) > 0
-  }
+  any pack in packs { not found.has(pack) and sniff.points_from(terrain, pack) > 0 }
 }
 
 fn preview_of(day: Search, sniff: Sniff) -> Preview {
@@ -125,8 +123,7 @@ fn preview_of(day: Search, sniff: Sniff) -> Preview {
     fits.size,
   )
 
-  claim result.dug_up_scent
-    == found.sum(pack => scent.strength(day.terrain, sniff.air, pack, sniff.nose))
+  claim result.dug_up_scent == found.sum(pack => sniff.points_from(day.terrain, pack))
 
   smelled = day.squares_in_play().filter(square => sniff.points_from(day.terrain, square) > 0)
   prove every packs in fits {

@@ -5,9 +5,8 @@ import ./course { Course }
 import ./grid { Square }
 import ./helper
 import ./referee { Referee }
-import ./scent
+import ./scent { Sniff }
 import ./screen { Game, Look, Screen, keys_between }
-import ./wind { Wind }
 
 test "at any point of a day, a plan shows what the rules say, and Enter walks it" {
   set_time_limit(120s)
@@ -42,7 +41,7 @@ test "at the end of each turn, her plans to go back to her last readings say wha
 fn revisit_readings(game: Game, take model: Referee) -> List<Text> {
   model.press('1')
   var lines = List<Text>()
-  for known in model.clues().filter(known => known is :reading(_, _, _)).last_items(3) {
+  for known in model.clues().filter(known => known is :reading(_, _)).last_items(3) {
     for shown_turn in model.turn..min(model.turn + 2, 12) {
       var planning = copy game
       keys = "1p{keys_between(model.here(), known.square())}{"w".repeat(shown_turn - model.turn)}"
@@ -73,12 +72,12 @@ fn try_a_plan(game: Game, model: Referee, edit rng: Rng) {
   expect planning.day() == game.day()
 
   shown_turn = model.turn + Int(shows_forecast)
-  air = model.winds[shown_turn]
+  sniff = Sniff { nose: cursor, air: model.winds[shown_turn] }
   path = marked_path(shown.looks(), model.here(), cursor)
-  expect_field(shown.looks(), before.looks(), model, cursor, air)
+  expect_field(shown.looks(), before.looks(), model, sniff)
   expect_square(shown, model, cursor)
   expect_journey(shown, model, path)
-  if model.selected == :dog { expect_preview(shown, model, cursor, air) }
+  if model.selected == :dog { expect_preview(shown, model, sniff) }
   expect shown.text_of(:remarks) == remarks(model, cursor, shown_turn)
   _ = planning.press("\r")
   _ = unplanned.press(keys_for_this_turn(model, path))
@@ -103,10 +102,10 @@ fn marked_path(looks: [Look], start: Square, cursor: Square) -> List<Square> {
   path
 }
 
-fn expect_field(looks: [Look], before: [Look], model: Referee, cursor: Square, air: Wind) {
+fn expect_field(looks: [Look], before: [Look], model: Referee, sniff: Sniff) {
   for square in grid.all_squares {
-    points = scent.strength(model.terrain, air, square, cursor)
-    expect looks[square].is_reversed == (square == cursor)
+    points = sniff.points_from(model.terrain, square)
+    expect looks[square].is_reversed == (square == sniff.nose)
     expect looks[square].is_underlined == (model.selected == :dog and points > 0)
     if model.selected == :dog and model.layer == 1 and not model.squares.has(square) {
       expect signs_in(looks[square]) == if points == 0 { "" } else { "{points}" }
@@ -131,8 +130,8 @@ fn expect_square(shown: Screen, model: Referee, cursor: Square) {
   expect line.ends_with(screen.odds_ending(model.map.verdict(cursor), model.is_dug_up(cursor)))
 
   rows = model.notes.reversed().filter(note => note.clue.square() == cursor).map(note => {
-    what = if note.clue is :reading(_, air, points) {
-      "{screen.wind_words(air).cut(',').0} scent {points}{"*".repeat(Int(model.is_spent(note.clue)))}"
+    what = if note.clue is :reading(sniff, points) {
+      "{screen.wind_words(sniff.air).cut(',').0} scent {points}{"*".repeat(Int(model.is_spent(note.clue)))}"
     } else {
       copy screen.clue_row(note.clue)[4..].trim()
     }
@@ -162,9 +161,9 @@ fn expect_journey(shown: Screen, model: Referee, path: [Square]) {
     == "The route costs {path[1..].sum(square => model.price_of(square))}{ending}"
 }
 
-fn expect_preview(shown: Screen, model: Referee, cursor: Square, air: Wind) {
+fn expect_preview(shown: Screen, model: Referee, sniff: Sniff) {
   smelled = grid.all_squares.filter(square => {
-    scent.strength(model.terrain, air, square, cursor) > 0
+    sniff.points_from(model.terrain, square) > 0
       and model.map.census.by_square[square] > 0
       and not model.is_dug_up(square)
   })
@@ -175,16 +174,17 @@ fn expect_preview(shown: Screen, model: Referee, cursor: Square, air: Wind) {
     all - helper.survey(model.terrain, model.clues() + misses, model.packs.size).placements()
   squares = smelled.size.with_noun("square", "squares")
   expect shown.shows(
-    "{screen.wind_words(air)}: she'd smell {squares} in play, {100 * scented / all}% chance"
+    "{screen.wind_words(sniff.air)}: she'd smell {squares} in play, {100 * scented / all}% chance"
   )
 }
 
 // What the line below the chance of scent should say, in that turn's wind.
 fn remarks(model: Referee, cursor: Square, shown_turn: Int) -> Text {
   if model.selected != :dog { return "" }
+  sniff = Sniff { nose: cursor, air: model.winds[shown_turn] }
   points = model.packs
     .filter(pack => model.is_dug_up(pack))
-    .sum(pack => scent.strength(model.terrain, model.winds[shown_turn], pack, cursor))
+    .sum(pack => sniff.points_from(model.terrain, pack))
   dug_up: Text = if points == 0 { "" } else { "Dug-up packs would add {points}." }
   "{dug_up} {warning(model, cursor, shown_turn)}".trim()
 }

@@ -33,7 +33,7 @@ pub fn Play.select_next(edit self) { @selected = Role.all[(Int(@selected) + 1) %
 // The sniff that the yellow squares and the nose map show.
 pub fn Play.shown_sniff(self) -> Sniff {
   if @selected == :dog and @plan is some(open) { return open.preview.sniff }
-  Sniff { nose: @day.team.member(:dog).square, air: @day.wind() }
+  @day.sniff_here()
 }
 
 fn Play.here(self) -> Square { @day.team.member(@selected).square }

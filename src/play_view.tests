@@ -150,7 +150,7 @@ fn sign_on(model: Referee, square: Square) -> Text {
   if taken_here.any(known => known is :check(_, _, has_pack) and has_pack) { return "!" }
   if taken_here.any(known => known is :check(_, _, _)) { return "x" }
   if model.layer == 0 { return screen.verdict_sign(model.map.verdict(square)) }
-  if taken_here.last() is some(:reading(_, _, points)) { "{points}" } else { " " }
+  if taken_here.last() is some(:reading(_, points)) { "{points}" } else { " " }
 }
 
 fn side_of(model: Referee) -> List<Text> {
@@ -185,7 +185,7 @@ fn expect_news(shown: Screen, before: Referee, model: Referee) {
   expect message.contains("That clears") == (cleared > 0)
   expect cleared == 0 or message.contains("That clears {cleared} square")
 
-  if fresh is :reading(_, _, _) {
+  if fresh is :reading(_, _) {
     known = model.packs.filter(pack => model.is_dug_up(pack)).sum(pack => model.smell_of(pack))
     expect message.contains("accounts for") == (known > 0)
     expect known == 0 or message.contains("accounts for {known}.")

@@ -6,7 +6,7 @@ import ./course { Course }
 import ./grid { Square }
 import ./ground { Ground, Snow }
 import ./helper { HelperMap }
-import ./scent
+import ./scent { Sniff }
 import ./team { Role }
 import ./wind { Wind }
 
@@ -74,17 +74,16 @@ pub fn Referee.snow_at(self, square: Square) -> Snow {
   if @trodden.has(square) { :firm } else { @terrain.snow[square] }
 }
 
+fn Referee.dogs_sniff(self) -> Sniff { Sniff { nose: @squares[0], air: @winds[@turn] } }
+
 // What a pack on this square would add to a reading where the dog is now.
-pub fn Referee.smell_of(self, square: Square) -> Int {
-  scent.strength(@terrain, @winds[@turn], square, @squares[0])
-}
+pub fn Referee.smell_of(self, square: Square) -> Int { @dogs_sniff().points_from(@terrain, square) }
 
 // Whether this is a reading with some scent, and none of it from a pack that's still buried. The
 // game has to tell that without looking at those packs.
 pub fn Referee.is_spent(self, known: Clue) -> Bool {
-  :reading(nose, air, points) = known else return false
-  points > 0
-    and @packs.all(pack => @is_dug_up(pack) or scent.strength(@terrain, air, pack, nose) == 0)
+  :reading(sniff, points) = known else return false
+  points > 0 and @packs.all(pack => @is_dug_up(pack) or sniff.points_from(@terrain, pack) == 0)
 }
 
 // The first turn in which the selected member can be on `goal`, and the most effort that they can
@@ -159,7 +158,7 @@ fn Referee.take_back(edit self) {
 }
 
 fn Referee.sniff(edit self) {
-  reading = Clue.reading(@here(), @winds[@turn], @packs.sum(pack => @smell_of(pack)))
+  reading = Clue.reading(@dogs_sniff(), @packs.sum(pack => @smell_of(pack)))
   if not @clues().has(reading) and @pays(3) { @note(reading) }
 }
 
@@ -237,7 +236,7 @@ test "the sample days are long and eventful" {
   expect days.any(day => day.turn == 12) and days.any(day => day.found_count() == day.packs.size)
   expect days.count(day => day.notes.size > 40) >= 3
   expect [0, 1, 2, 10].all(
-    points => clues.any(known => known is :reading(_, _, got) and got == points)
+    points => clues.any(known => known is :reading(_, got) and got == points)
   )
   for tool in Tool.all {
     for has_pack in [false, true] {

@@ -3,7 +3,6 @@ import ./clue { Clue }
 import ./grid { Square }
 import ./plan { Obstacle, Plan, Preview }
 import ./route { Route }
-import ./scent { Sniff }
 import ./search { Entry, Search }
 import ./team { Member, Refusal, Role }
 
@@ -11,7 +10,7 @@ import ./team { Member, Refusal, Role }
 pub fn finding(entry: Entry) -> Text {
   (who, place) = (entry.role.title, grid.name(entry.clue.square()))
   match entry.clue {
-    :reading(_, _, points) => "The dog {reaction(points)} at {place}: scent {points}."
+    :reading(_, points) => "The dog {reaction(points)} at {place}: scent {points}."
     :check(_, :probe, false) => "{who}'s probe slides through at {place}: nothing there."
     :check(_, :probe, true) => "{who}'s probe strikes a pack at {place}!"
     :check(_, :shovel, false) => "{who} digs at {place}, and finds only snow."
@@ -33,8 +32,8 @@ pub fn brief(known: Clue, is_spent: Bool = false) -> Text {
 
 // A clue with its wind and its turn, for a list of one square's clues.
 pub fn dated(entry: Entry, is_spent: Bool) -> Text {
-  what = if entry.clue is :reading(_, air, points) {
-    "{air.toward.arrow} {air.force.name.pad_end(6)} {amount(points, is_spent)}"
+  what = if entry.clue is :reading(sniff, points) {
+    "{sniff.air.toward.arrow} {sniff.air.force.name.pad_end(6)} {amount(points, is_spent)}"
   } else {
     gist(entry.clue, is_spent)
   }
@@ -44,7 +43,7 @@ pub fn dated(entry: Entry, is_spent: Bool) -> Text {
 
 fn gist(known: Clue, is_spent: Bool) -> Text {
   match known {
-    :reading(_, air, points) => "{air.toward.arrow} {amount(points, is_spent)}"
+    :reading(sniff, points) => "{sniff.air.toward.arrow} {amount(points, is_spent)}"
     :check(_, :probe, false) => "x no strike"
     :check(_, :probe, true) => "! strike"
     :check(_, :shovel, false) => "x only snow"
@@ -58,8 +57,8 @@ fn amount(points: Int, is_spent: Bool) -> Text { "scent {points}{if is_spent { "
 pub fn news(day: Search) -> Text {
   entry = day.log.last() else panic("there's no clue yet")
   var text = finding(entry)
-  if entry.clue is :reading(nose, air, _) {
-    known = day.dug_up_scent(Sniff { nose, air })
+  if entry.clue is :reading(sniff, _) {
+    known = day.dug_up_scent(sniff)
     if known > 0 { text.add(" What you've dug up accounts for {known}.") }
   }
 

@@ -1,7 +1,7 @@
 // How scent gets from a buried pack to the dog's nose. Nothing here is random.
 //
-// Distances are in tenths of a square, and amounts of scent in tenths of a point, until `strength`
-// rounds each pack's share down to whole points.
+// Distances are in tenths of a square, and amounts of scent in tenths of a point, until
+// `points_from` rounds each pack's share down to whole points.
 import ./grid { Square }
 import ./ground { Ground }
 import ./wind { Force, Wind }
@@ -34,21 +34,17 @@ table plume_in(force: Force) -> Plume {
 // Where the dog sniffs, and in what wind.
 pub data Sniff { nose: Square, air: Wind }
 
+// What the dog reports. Plumes that overlap add up.
+pub fn Sniff.reading(self, terrain: Ground, packs: [Square]) -> Int {
+  packs.sum(pack => @points_from(terrain, pack))
+}
+
+// How many points one pack adds to the reading.
 pub fn Sniff.points_from(self, terrain: Ground, pack: Square) -> Size {
-  strength(terrain, @air, pack, @nose)
-}
-
-// What the dog reports at `nose`. Plumes that overlap add up.
-pub fn reading(terrain: Ground, air: Wind, packs: [Square], nose: Square) -> Int {
-  packs.sum(pack => strength(terrain, air, pack, nose))
-}
-
-// How many points one pack adds to a reading at `nose`.
-pub fn strength(terrain: Ground, air: Wind, pack: Square, nose: Square) -> Size {
-  drop = terrain.heights[pack] - terrain.heights[nose]
-  carried = over_slope(drift(air, pack, nose), drop)
-  amount = if terrain.is_hollow(nose) {
-    pooled(carried, grid.distance(pack, nose))
+  drop = terrain.heights[pack] - terrain.heights[@nose]
+  carried = over_slope(drift(@air, pack, @nose), drop)
+  amount = if terrain.is_hollow(@nose) {
+    pooled(carried, grid.distance(pack, @nose))
   } else {
     carried
   }
@@ -58,26 +54,26 @@ pub fn strength(terrain: Ground, air: Wind, pack: Square, nose: Square) -> Size 
 
 // Of all the ground, only the heights of the two squares matter, and never the snow. Scent sinks:
 // it's no weaker if the nose is lower or the pack is higher.
-pub proof fn sinks(terrain: Ground, steeper: Ground, air: Wind, pack: Square, nose: Square) {
-  require steeper.heights[nose] <= terrain.heights[nose]
+pub proof fn sinks(terrain: Ground, steeper: Ground, sniff: Sniff, pack: Square) {
+  require steeper.heights[sniff.nose] <= terrain.heights[sniff.nose]
   require steeper.heights[pack] >= terrain.heights[pack]
-  claim strength(steeper, air, pack, nose) >= strength(terrain, air, pack, nose)
+  claim sniff.points_from(steeper, pack) >= sniff.points_from(terrain, pack)
 }
 
 // If the nose's square were sunk to a hollow, it would get at least twice as much.
-pub proof fn pools(terrain: Ground, sunk: Ground, air: Wind, pack: Square, nose: Square) {
-  require terrain.heights[nose] > 0, sunk.heights[nose] == 0
-  require pack == nose or sunk.heights[pack] == terrain.heights[pack]
-  claim strength(sunk, air, pack, nose) >= 2 * strength(terrain, air, pack, nose)
+pub proof fn pools(terrain: Ground, sunk: Ground, sniff: Sniff, pack: Square) {
+  require terrain.heights[sniff.nose] > 0, sunk.heights[sniff.nose] == 0
+  require pack == sniff.nose or sunk.heights[pack] == terrain.heights[pack]
+  claim sniff.points_from(sunk, pack) >= 2 * sniff.points_from(terrain, pack)
 }
 
 // Outside a hollow, the dog smells nothing from two or more steps upwind of a pack.
-pub proof fn never_drifts_upwind(terrain: Ground, air: Wind, pack: Square, nose: Square) {
-  require not terrain.is_hollow(nose)
+pub proof fn never_drifts_upwind(terrain: Ground, sniff: Sniff, pack: Square) {
+  require not terrain.is_hollow(sniff.nose)
 
-  spec steps_downwind = (grid.column(nose) - grid.column(pack)) * air.toward.east_by
-    + (grid.row(nose) - grid.row(pack)) * air.toward.south_by
-  claim if steps_downwind <= -2 { strength(terrain, air, pack, nose) == 0 }
+  spec steps_downwind = (grid.column(sniff.nose) - grid.column(pack)) * sniff.air.toward.east_by
+    + (grid.row(sniff.nose) - grid.row(pack)) * sniff.air.toward.south_by
+  claim if steps_downwind <= -2 { sniff.points_from(terrain, pack) == 0 }
 }
 
 // What the wind would bring over level ground.

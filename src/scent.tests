@@ -3,6 +3,8 @@ import ./wind { Bearing }
 
 fn square(x: Int, y: Int) -> Square { grid.at(x, y) else panic("it's off the field") }
 
+fn sniff_at(nose: Square, air: Wind = to_east) -> Sniff { Sniff { nose, air } }
+
 // Draws the north-west of the field, with letters for 10 points and more.
 fn picture_of(points_at: fn(Square) -> Int) -> Text {
   var rows = List<Text>()
@@ -15,7 +17,9 @@ fn picture_of(points_at: fn(Square) -> Int) -> Text {
 }
 
 // Draws the plume of a pack at C4, over level ground.
-fn picture(air: Wind) -> Text { picture_of(nose => strength(level, air, square(2, 3), nose)) }
+fn picture(air: Wind) -> Text {
+  picture_of(nose => sniff_at(nose, air).points_from(level, square(2, 3)))
+}
 
 fn with_height(place: Square, height: ground.Height) -> Ground {
   var terrain = level
@@ -74,8 +78,8 @@ test "a plume can lie along a diagonal" {
 test "scent drifts downwind, whichever way that is" {
   air = Wind { toward: each(Bearing.all), force: each(Force.all) }
   (east, south) = (2 * air.toward.east_by, 2 * air.toward.south_by)
-  expect strength(level, air, square(8, 6), square(8 + east, 6 + south)) >= 3
-  expect strength(level, air, square(8, 6), square(8 - east, 6 - south)) == 0
+  expect sniff_at(square(8 + east, 6 + south), air).points_from(level, square(8, 6)) >= 3
+  expect sniff_at(square(8 - east, 6 - south), air).points_from(level, square(8, 6)) == 0
 }
 
 test "a plume turns with the wind, and is the same on both sides" {
@@ -86,9 +90,11 @@ test "a plume turns with the wind, and is the same on both sides" {
   for y in 0..12 {
     for x in 0..12 {
       for (from_x, from_y) in [(0, 0), (5, 6), (11, 3)] {
-        points = strength(level, air, square(from_x, from_y), square(x, y))
-        expect strength(level, turned, square(11 - from_y, from_x), square(11 - y, x)) == points
-        expect strength(level, mirrored, square(15 - from_x, from_y), square(15 - x, y)) == points
+        points = sniff_at(square(x, y), air).points_from(level, square(from_x, from_y))
+        expect sniff_at(square(11 - y, x), turned).points_from(level, square(11 - from_y, from_x))
+          == points
+        expect sniff_at(square(15 - x, y), mirrored).points_from(level, square(15 - from_x, from_y))
+          == points
       }
     }
   }
@@ -99,15 +105,15 @@ test "each level down adds half a point, and each level up takes a whole one" {
   // gather.
   (pack, nose) = (square(2, 3), square(5, 3))
   heights: List<ground.Height> = [0, 1, 2, 3, 4, 5]
-  expect heights.map(height => strength(with_height(nose, height), to_east, pack, nose))
+  expect heights.map(height => sniff_at(nose).points_from(with_height(nose, height), pack))
     == [12, 5, 4, 4, 3, 2]
-  expect heights.map(height => strength(with_height(pack, height), to_east, pack, nose))
+  expect heights.map(height => sniff_at(nose).points_from(with_height(pack, height), pack))
     == [1, 2, 3, 4, 4, 5]
 }
 
 test "a hollow gathers from all around, and less from farther away" {
   nose = square(6, 3)
-  expect picture_of(pack => strength(with_height(nose, 0), to_east, pack, nose)) == """
+  expect picture_of(pack => sniff_at(nose).points_from(with_height(nose, 0), pack)) == """
     .....111.....
     355552221....
     568bdcc321...
@@ -120,23 +126,24 @@ test "a hollow gathers from all around, and less from farther away" {
 
 test "scent sinks more easily than it climbs" {
   (pack, nose) = (square(2, 3), square(5, 3))
-  expect strength(level, to_east, pack, nose) == 4
-  expect strength(with_height(nose, 1), to_east, pack, nose) == 5
-  expect strength(with_height(nose, 5), to_east, pack, nose) == 2
+  expect sniff_at(nose).points_from(level, pack) == 4
+  expect sniff_at(nose).points_from(with_height(nose, 1), pack) == 5
+  expect sniff_at(nose).points_from(with_height(nose, 5), pack) == 2
 }
 
 test "a hollow doubles a plume, and gathers scent from three squares away against the wind" {
   nose = square(5, 3)
   terrain = with_height(nose, 0)
-  expect strength(terrain, to_east, square(2, 3), nose) == 12
-  expect [7, 8, 9].map(x => strength(terrain, to_east, square(x, 3), nose)) == [2, 1, 0]
+  expect sniff_at(nose).points_from(terrain, square(2, 3)) == 12
+  expect [7, 8, 9].map(x => sniff_at(nose).points_from(terrain, square(x, 3))) == [2, 1, 0]
 }
 
 test "plumes that overlap add up" {
-  expect reading(level, to_east, [], square(5, 3)) == 0
-  expect reading(level, to_east, [square(2, 3), square(4, 3), square(9, 9)], square(5, 3)) == 4 + 5
+  expect sniff_at(square(5, 3)).reading(level, []) == 0
+  expect sniff_at(square(5, 3)).reading(level, [square(2, 3), square(4, 3), square(9, 9)]) == 4 + 5
 }
 
 test "the dog always smells a pack that it stands on" (terrain: Ground, air: Wind, pack: Square) {
-  expect strength(terrain, air, pack, pack) == if terrain.is_hollow(pack) { 17 } else { 6 }
+  expect sniff_at(pack, air).points_from(terrain, pack)
+    == if terrain.is_hollow(pack) { 17 } else { 6 }
 }

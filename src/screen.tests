@@ -234,7 +234,7 @@ pub fn wind_words(air: Wind) -> Text {
 // How a clue should look in a list.
 pub fn clue_row(known: Clue, is_spent: Bool = false) -> Text {
   what = match known {
-    :reading(_, air, points) => "{compass(air).0} scent {points}{"*".repeat(Int(is_spent))}"
+    :reading(sniff, points) => "{compass(sniff.air).0} scent {points}{"*".repeat(Int(is_spent))}"
     :check(_, :probe, has_pack) => if has_pack { "! strike" } else { "x no strike" }
     :check(_, :shovel, has_pack) => if has_pack { "★ dug up" } else { "x only snow" }
   }
@@ -246,10 +246,10 @@ pub fn clue_row(known: Clue, is_spent: Bool = false) -> Text {
 pub fn clue_sentence(role: Role, known: Clue) -> Text {
   (who, place) = (role.title, grid.name(known.square()))
   match known {
-    :reading(_, _, 0) => "The dog sniffs and looks back at you at {place}: scent 0."
-    :reading(_, _, points) if points < 3 => "The dog lifts her nose at {place}: scent {points}."
-    :reading(_, _, points) if points < 6 => "The dog wags hard at {place}: scent {points}."
-    :reading(_, _, points) => "The dog barks at {place}: scent {points}."
+    :reading(_, 0) => "The dog sniffs and looks back at you at {place}: scent 0."
+    :reading(_, points) if points < 3 => "The dog lifts her nose at {place}: scent {points}."
+    :reading(_, points) if points < 6 => "The dog wags hard at {place}: scent {points}."
+    :reading(_, points) => "The dog barks at {place}: scent {points}."
     :check(_, :probe, true) => "{who}'s probe strikes a pack at {place}!"
     :check(_, :probe, false) => "{who}'s probe slides through at {place}: nothing there."
     :check(_, :shovel, true) => "{who} digs up a pack at {place}!"

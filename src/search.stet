@@ -34,7 +34,7 @@ pub type Search {
   claim every entry in @log { clue.fits(entry.clue, @terrain, @packs) }
   // Every reading was taken in its own turn's wind.
   claim every entry in @log {
-    entry.turn <= @turn and if entry.clue is :reading(_, air, _) { air == @winds[entry.turn] }
+    entry.turn <= @turn and if entry.clue is :reading(sniff, _) { sniff.air == @winds[entry.turn] }
   }
   // No pack is dug up twice.
   claim dug_up(@log).all_distinct(square => square)
@@ -168,30 +168,29 @@ pub fn Search.squares_in_play(self) -> List<Square> {
 
 pub fn Search.clues(self) -> List<Clue> { @log.map(entry => entry.clue) }
 
+// The sniff that the dog would take where she stands, in this turn's wind.
+pub fn Search.sniff_here(self) -> Sniff { Sniff { nose: @team.member(:dog).square, air: @wind() } }
+
 pub fn Search.has_taken(self, sniff: Sniff) -> Bool {
-  @log.any(
-    entry => entry.clue is :reading(nose, air, _) and nose == sniff.nose and air == sniff.air
-  )
+  @log.any(entry => entry.clue is :reading(taken, _) and taken == sniff)
 }
 
 // The points that the packs dug up so far add to a sniff.
-pub fn Search.dug_up_scent(self, sniff: Sniff) -> Int {
-  scent.reading(@terrain, sniff.air, @found(), sniff.nose)
-}
+pub fn Search.dug_up_scent(self, sniff: Sniff) -> Int { sniff.reading(@terrain, @found()) }
 
 // Whether this is a reading above 0 that the packs dug up so far account for in full.
 pub fn Search.is_spent(self, known: Clue) -> Bool {
   // A true reading with some scent is spent just when no buried pack had a share in it.
-  claim if clue.fits(known, @terrain, @packs) and known is :reading(at, then, total) {
+  claim if clue.fits(known, @terrain, @packs) and known is :reading(taken, total) {
     result
       == (total > 0 and every pack in @packs {
-        dug_up(@log).has(pack) or scent.strength(@terrain, then, pack, at) == 0
+        dug_up(@log).has(pack) or taken.points_from(@terrain, pack) == 0
       })
   }
 
-  :reading(nose, air, points) = known else return false
-  proof accounts_for_all(@terrain, Sniff { nose, air }, @found(), @packs)
-  points > 0 and points == @dug_up_scent(Sniff { nose, air })
+  :reading(sniff, points) = known else return false
+  proof accounts_for_all(@terrain, sniff, @found(), @packs)
+  points > 0 and points == @dug_up_scent(sniff)
 }
 
 // Returns none while the search goes on.
@@ -239,6 +238,7 @@ pub proof fn gives_nothing_away(a: Search, b: Search) {
   claim b.outcome() is none and a.revealed_packs() is none and b.revealed_packs() is none
   claim a.pack_count() == b.pack_count() and a.turn_count() == b.turn_count()
   claim a.wind() == b.wind() and a.forecast() == b.forecast()
+  claim if a.team == b.team { a.sniff_here() == b.sniff_here() }
   claim a.found() == b.found() and a.clues() == b.clues()
   claim every sniff: Sniff { a.has_taken(sniff) == b.has_taken(sniff) }
   claim every sniff: Sniff {
@@ -294,8 +294,9 @@ pub fn can_undo_any_step(day: Search, role: Role, heading: Heading) -> Bool {
 // The dog takes a reading where it stands.
 pub fn Search.sniff(edit self) {
   spec dog = (old @team).member(:dog)
+  spec here_and_now = Sniff { nose: dog.square, air: (old self).wind() }
   spec is_repeat = any entry in old @log {
-    entry.clue is :reading(nose, air, _) and nose == dog.square and air == (old self).wind()
+    entry.clue is :reading(taken, _) and taken == here_and_now
   }
 
   claim succeeds == ((old self).outcome() is none and not is_repeat and dog.effort >= sniff_effort)
@@ -303,17 +304,16 @@ pub fn Search.sniff(edit self) {
   claim if succeeds { @team.has_spent(old @team, :dog, sniff_effort) }
   claim if succeeds {
     @log.last() is some(entry)
-      and entry.clue is :reading(nose, air, _)
-      and nose == dog.square
-      and air == (old self).wind()
+      and entry.clue is :reading(taken, _)
+      and taken == here_and_now
       and logs_one(old self, self, :dog, entry.clue)
   }
 
-  (nose, air) = (@team.member(:dog).square, @wind())
+  sniff = @sniff_here()
   @refuse_if_over()
-  if @has_taken(Sniff { nose, air }) { fail Refusal.already_known }
+  if @has_taken(sniff) { fail Refusal.already_known }
   @team.spend(:dog, sniff_effort)
-  @record(:dog, :reading(nose, air, scent.reading(@terrain, air, @packs, nose)))
+  @record(:dog, :reading(sniff, sniff.reading(@terrain, @packs)))
 }
 
 // A handler probes or digs where they stand.
@@ -380,7 +380,7 @@ fn makes_pointless(known: Clue, square: Square, tool: Tool) -> Bool {
 
 fn Search.record(edit self, role: Role, fresh: Clue) {
   proved require clue.fits(fresh, @terrain, @packs)
-  proved require if fresh is :reading(_, air, _) { air == @winds[@turn] }
+  proved require if fresh is :reading(sniff, _) { sniff.air == @winds[@turn] }
   proved require if fresh is :check(square, :shovel, true) { not dug_up(@log).has(square) }
   claim logs_one(old self, self, role, fresh)
 

@@ -1,6 +1,8 @@
 // Each day here has two turns, with the team at A1 and packs at B1 and D1.
 import ./samples { day_with, to_east, to_west }
 
+fn at_a1(air: Wind) -> Sniff { Sniff { nose: 0, air } }
+
 test "the same square reads differently once the wind has shifted" {
   var day = day_with([1, 3])
   expect day.forecast() == to_east
@@ -9,7 +11,7 @@ test "the same square reads differently once the wind has shifted" {
   expect day.sniff() fails :already_known
   day.end_turn()
   day.sniff()
-  expect day.clues() == [:reading(0, to_west, 5 + 4), :reading(0, to_east, 1)]
+  expect day.clues() == [:reading(at_a1(to_west), 5 + 4), :reading(at_a1(to_east), 1)]
   expect day.forecast() is none
 }
 
@@ -30,7 +32,7 @@ test "a pack can't be found twice, and still smells" {
   day.step(:ben, :east)
   expect day.check(:ben, each(Tool.all)) fails :already_known
   day.sniff()
-  expect day.clues() == [:check(1, :shovel, true), :reading(0, to_west, 9)]
+  expect day.clues() == [:check(1, :shovel, true), :reading(at_a1(to_west), 9)]
 }
 
 test "a square that was found empty isn't checked again" {

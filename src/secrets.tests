@@ -6,7 +6,6 @@ import ./clue { Clue }
 import ./course { Course }
 import ./grid { Square }
 import ./referee { Referee }
-import ./scent
 import ./screen { Game }
 import ./search { Search }
 import ./wind { Wind }
@@ -78,7 +77,7 @@ fn other_packs(model: Referee, edit rng: Rng) -> List<Square> {
 
 fn gives(model: Referee, packs: [Square], known: Clue) -> Bool {
   match known {
-    :reading(nose, air, points) => scent.reading(model.terrain, air, packs, nose) == points
+    :reading(sniff, points) => sniff.reading(model.terrain, packs) == points
     :check(square, _, has_pack) => packs.has(square) == has_pack
   }
 }

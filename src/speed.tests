@@ -3,7 +3,7 @@ import random
 import tasks
 import ./clue { Clue }
 import ./referee { Referee }
-import ./scent
+import ./scent { Sniff }
 import ./screen { Game }
 import ./grid
 import ./helper
@@ -49,8 +49,9 @@ test "the cursor keeps up with a held key after a strong reading" {
 fn strong_readings(day: Referee) -> List<Clue> {
   grid.all_squares.filter(square => day.terrain.is_hollow(square)).flat_map(nose => {
     day.winds.filter_map(air => {
-      points = scent.reading(day.terrain, air, day.packs, nose)
-      if points >= 30 { some(Clue.reading(nose, air, points)) } else { none }
+      sniff = Sniff { nose, air }
+      points = sniff.reading(day.terrain, day.packs)
+      if points >= 30 { some(Clue.reading(sniff, points)) } else { none }
     })
   })
 }

@@ -1,7 +1,7 @@
 // A simple, greedy player for tests. It sees only what a person would.
 import ./grid { Heading, Square }
 import ./helper { HelperMap }
-import ./scent
+import ./scent { Sniff }
 import ./search { Search }
 import ./team { Role }
 
@@ -26,7 +26,8 @@ fn sniff_somewhere(edit day: Search) -> Bool {
   options = grid.all_squares.filter_map(nose => {
     effort = route_effort(day, dog.square, nose) + search.sniff_effort
     if effort > dog.effort or day.log.any(entry => entry.clue.square() == nose) { return none }
-    smelled = doubtful.filter(square => scent.strength(day.terrain, day.wind(), square, nose) > 0)
+    sniff = Sniff { nose, air: day.wind() }
+    smelled = doubtful.filter(square => sniff.points_from(day.terrain, square) > 0)
     some((nose, 100 * smelled.sum(square => chance(map, square).isqrt()) / (effort + 3)))
   })
 
