@@ -2,7 +2,7 @@
 import ./grid { Heading, Square }
 import ./ground { Ground }
 import ./helper
-import ./route { Route, Step }
+import ./route { Arrival, Route, Step }
 import ./scent { Sniff }
 import ./search { Search }
 import ./team { Role }
@@ -25,12 +25,26 @@ pub type Obstacle =
   | nightfall
   | repeat
 
+// The wind that the player has asked for.
+pub type WindChoice =
+  | this_turn
+  | forecast
+  // They asked for the forecast in the last turn, so the preview keeps this turn's wind.
+  | forecast_refused
+
+// What a plan has to tell one member.
+pub data Outlook {
+  way: Route,
+  wind: WindChoice,
+  // Only the dog has these.
+  preview: Preview? = none,
+  obstacle: Obstacle? = none,
+}
+
 pub type Plan {
   // This is kept, since it takes too long to work out each time that the view runs.
   pub readonly preview: Preview,
-  pub readonly shows_forecast: Bool = false,
-  // Whether the player has asked for the forecast in the last turn.
-  pub readonly lacks_forecast: Bool = false,
+  wind: WindChoice = :this_turn,
 }
 
 pub fn Plan.new(day: Search, cursor: Square) -> Plan {
@@ -47,16 +61,24 @@ pub fn Plan.move(edit self, day: Search, heading: Heading) {
 
 // Switches the preview to the forecast, or back to this turn's wind. Only the dog's plan has one.
 pub fn Plan.switch_wind(edit self, day: Search, role: Role) {
-  @lacks_forecast = day.forecast() is none
-  if role == :dog and day.forecast() is some(forecast) {
-    @shows_forecast = not @shows_forecast
-    air = if @shows_forecast { forecast } else { day.wind() }
-    @preview = preview_of(day, Sniff { ..@preview.sniff, air })
+  forecast = day.forecast() else {
+    @wind = :forecast_refused
+    return
   }
+
+  if role != :dog { return }
+  @wind = if @wind == :forecast { :this_turn } else { :forecast }
+  air = if @wind == :forecast { forecast } else { day.wind() }
+  @preview = preview_of(day, Sniff { ..@preview.sniff, air })
 }
 
 pub fn Plan.route_for(self, day: Search, role: Role) -> Route {
   route.find(day.terrain, day.team, role, @cursor())
+}
+
+pub fn Plan.outlook(self, day: Search, role: Role) -> Outlook {
+  if role == :dog { return @dogs_outlook(day) }
+  Outlook { way: @route_for(day, role), wind: @wind }
 }
 
 // Whether some walk puts the dog on `nose` with the effort to sniff there in that turn.
@@ -66,28 +88,34 @@ spec fn could_sniff(day: Search, nose: Square, turn: Int) -> Bool {
   }
 }
 
-pub fn Plan.obstacle(self, day: Search) -> Obstacle? {
-  spec shown_turn = day.turn + Int(@shows_forecast)
+fn Plan.dogs_outlook(self, day: Search) -> Outlook {
+  spec shown_turn = day.turn + Int(@wind == :forecast)
 
   // It warns of a repeat just when she could be there to sniff in that wind, and already has.
-  claim (result is some(:repeat))
+  claim (result.obstacle is some(:repeat))
     == (could_sniff(day, @cursor(), min(shown_turn, day.turn_count() - 1))
       and day.has_taken(@preview.sniff))
 
   // She's only told to wait when she has to, and for no longer.
-  claim (result is some(:nightfall)) == not could_sniff(day, @cursor(), day.turn_count() - 1)
-  claim if result is some(:not_until(turn)) {
+  claim (result.obstacle is some(:nightfall))
+    == not could_sniff(day, @cursor(), day.turn_count() - 1)
+  claim if result.obstacle is some(:not_until(turn)) {
     shown_turn < turn < day.turn_count()
       and could_sniff(day, @cursor(), turn)
       and not could_sniff(day, @cursor(), turn - 1)
   }
 
-  claim if result is none { could_sniff(day, @cursor(), shown_turn) }
+  claim if result.obstacle is none { could_sniff(day, @cursor(), shown_turn) }
 
-  arrival = @route_for(day, :dog).arrival
+  way = @route_for(day, :dog)
+  obstacle = @obstacle_after(day, way.arrival)
+  Outlook { way, wind: @wind, preview: @preview, obstacle }
+}
+
+fn Plan.obstacle_after(self, day: Search, arrival: Arrival) -> Obstacle? {
   first_turn = day.turn + arrival.turns_ahead + Int(arrival.effort < search.sniff_effort)
   if first_turn >= day.turn_count() { return :nightfall }
-  if first_turn > day.turn + Int(@shows_forecast) { return :not_until(first_turn) }
+  if first_turn > day.turn + Int(@wind == :forecast) { return :not_until(first_turn) }
   if day.has_taken(@preview.sniff) { :repeat } else { none }
 }
 
@@ -101,7 +129,9 @@ pub proof fn gives_nothing_away(a: Search, b: Search, open: Plan, role: Role) {
     one == other
   }
 
-  claim if open.obstacle(a) returns one and open.obstacle(b) returns other { one == other }
+  claim if open.outlook(a, role) returns one and open.outlook(b, role) returns other {
+    one == other
+  }
 
   search.gives_nothing_away(a, b)
 }

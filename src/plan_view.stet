@@ -3,11 +3,11 @@ import extra/term_ui as ui
 import extra/tui { Style }
 import ./board
 import ./grid { Square }
-import ./plan { Plan }
+import ./layer { Layer }
+import ./plan { Outlook, Plan }
 import ./play { Play }
 import ./play_view { muted }
 import ./report
-import ./search { Search }
 
 // Beside the field and its key. That's just enough for a square with a reading in every turn, a
 // strike and a dig.
@@ -35,53 +35,35 @@ fn handle_keys(edit state: Play) {
 
 fn draw(state: Play, open: Plan) {
   day = state.day
-  is_for_dog = state.selected == :dog
-  way = open.route_for(day, state.selected)
+  outlook = open.outlook(day, state.selected)
   play_view.show_tabs(state)
   ui.row(gap: 2, () => {
     ui.column(width: :fixed(board.width), () => {
-      play_view.show_field(state, way.steps)
+      play_view.show_field(state, outlook.way.steps)
       ui.label("Plan   ( ) cursor   → route")
     })
 
     ui.column(width: :fill, () => show_side(state, open.cursor()))
   })
 
-  ui.label(if is_for_dog and state.layer == :nose { nose_key } else { state.layer.key })
+  ui.label(map_key(state.layer, outlook))
   board.show_ground_key()
   ui.label(report.under_cursor(day, open.cursor()))
-  ui.label(report.journey(day, state.selected, way))
-  ui.label(if is_for_dog { report.prospect(open) } else { "" })
-  show_warnings(day, open, is_for_dog)
+  ui.label(report.journey(day, state.selected, outlook.way))
+  ui.label(report.prospect(outlook))
+  ui.label(report.remarks(outlook), style: Style { bold: true })
   ui.spacer()
-  ui.label(
-    "Arrows move the cursor   Enter walk the route   {wind_key(is_for_dog, open.shows_forecast)}",
-    style: muted,
-  )
+  ui.label("Arrows move the cursor   Enter walk the route   {wind_key(outlook)}", style: muted)
   ui.label("Tab or 1-3 who   p or Esc close   m map   ? help   q quit", style: muted)
 }
 
-table wind_key(is_for_dog: Bool, shows_forecast: Bool) -> Str {
-  false | _     => ""
-  true  | false => "w forecast"
-  true  | true  => "w this turn's wind"
+fn map_key(shown: Layer, outlook: Outlook) -> Str {
+  if shown == :nose and outlook.preview is not none { nose_key } else { shown.key }
 }
 
-// These have to share one line, which is just long enough for all three if the last is kept short.
-fn show_warnings(day: Search, open: Plan, is_for_dog: Bool) {
-  var warnings = List<Text>()
-  if is_for_dog {
-    points = open.preview.dug_up_scent
-    if points > 0 { warnings.push("Dug-up packs would add {points}.") }
-    if open.obstacle(day) is some(reason) { warnings.push(report.obstacle(reason, open.cursor())) }
-  }
-
-  if open.lacks_forecast {
-    has_room = warnings.size < 2
-    warnings.push(if has_room { "There's no forecast in the last turn." } else { "No forecast." })
-  }
-
-  ui.label(warnings.join(" "), style: Style { bold: true })
+fn wind_key(outlook: Outlook) -> Str {
+  if outlook.preview is none { return "" }
+  if outlook.wind == :forecast { "w this turn's wind" } else { "w forecast" }
 }
 
 // No clue is left out, so a long list takes the room of what's above it.

@@ -1,7 +1,7 @@
 // Puts clues and refusals into words.
 import ./clue { Clue }
 import ./grid { Square }
-import ./plan { Obstacle, Plan, Preview }
+import ./plan { Obstacle, Outlook, Preview }
 import ./route { Route }
 import ./search { Entry, Search }
 import ./team { Member, Refusal, Role }
@@ -104,14 +104,30 @@ pub fn journey(day: Search, role: Role, way: Route) -> Text {
 }
 
 // What the dog would smell from the cursor.
-pub fn prospect(open: Plan) -> Text {
-  Preview { sniff, in_play, chance, .. } = open.preview
+pub fn prospect(outlook: Outlook) -> Text {
+  some(Preview { sniff, in_play, chance, .. }) = outlook.preview else return ""
   squares = in_play.with_noun("square", "squares")
-  source = if open.shows_forecast { "Forecast" } else { "Wind" }
+  source = if outlook.wind == :forecast { "Forecast" } else { "Wind" }
   "{source} {sniff.air.describe()}: she'd smell {squares} in play, {chance}% chance of scent."
 }
 
-pub fn obstacle(reason: Obstacle, nose: Square) -> Text {
+// These have to share one line, which is just long enough for all three if the last is kept short.
+pub fn remarks(outlook: Outlook) -> Text {
+  var sentences = List<Text>()
+  if outlook.preview is some(Preview { sniff, dug_up_scent, .. }) {
+    if dug_up_scent > 0 { sentences.push("Dug-up packs would add {dug_up_scent}.") }
+    if outlook.obstacle is some(reason) { sentences.push(obstacle(reason, sniff.nose)) }
+  }
+
+  if outlook.wind == :forecast_refused {
+    has_room = sentences.size < 2
+    sentences.push(if has_room { "There's no forecast in the last turn." } else { "No forecast." })
+  }
+
+  sentences.join(" ")
+}
+
+fn obstacle(reason: Obstacle, nose: Square) -> Text {
   match reason {
     :not_until(turn) => "She can't sniff at {grid.name(nose)} until turn {turn + 1}."
     :nightfall => "She can't sniff at {grid.name(nose)} before nightfall."
