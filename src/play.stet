@@ -19,7 +19,7 @@ pub data Play {
   day: Search,
   selected: Role = :dog,
   layer: Layer = :helper,
-  message: Text = "The dog can smell the yellow, underlined squares. Walk her out and press Space to sniff, or press p to plan her move first.",
+  message: Text = report.welcome,
   // While this is open, the keys move its cursor and give no orders.
   plan: Plan? = none,
   // For each member, the square that they stopped short of.
@@ -98,13 +98,7 @@ fn Play.carry_out(edit self, order: Order) -> Text {
     :end_turn => {
       @day.end_turn()
       @selected = :dog
-      warning = if @day.forecast() is none {
-        " The light is going: this is the last turn."
-      } else {
-        ""
-      }
-
-      "The wind shifts: {@day.wind().describe()}.{warning}"
+      report.new_turn(@day)
     }
   }
 }

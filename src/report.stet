@@ -1,10 +1,13 @@
-// Puts clues and refusals into words.
+// Puts a search into words: its clues, the news of each order or refusal, what a plan says, and
+// what became of a goal. It draws nothing.
 import ./clue { Clue }
 import ./grid { Square }
 import ./plan { Obstacle, Outlook, Preview }
 import ./route { Route }
 import ./search { Entry, Search }
 import ./team { Member, Refusal, Role }
+
+pub const welcome = "The dog can smell the yellow, underlined squares. Walk her out and press Space to sniff, or press p to plan her move first."
 
 // What was done and what it found, in a sentence.
 pub fn finding(entry: Entry) -> Text {
@@ -68,6 +71,11 @@ pub fn news(day: Search) -> Text {
   }
 
   text
+}
+
+pub fn new_turn(day: Search) -> Text {
+  "The wind shifts: {day.wind().describe()}."
+    + if day.forecast() is none { " The light is going: this is the last turn." } else { "" }
 }
 
 // What's known of the square that a member stands on, which their badge hides.
