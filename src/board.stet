@@ -5,6 +5,7 @@ import extra/tui { Color, Frame, Run, Style }
 import ./grid { Heading, Square }
 import ./ground { Ground, Height, Snow }
 import ./helper { Verdict }
+import ./styles { muted }
 import ./team { Role }
 
 const square_width = 3
@@ -56,12 +57,10 @@ pub data Tile {
 pub fn show(terrain: Ground, tile_at: fn(Square) -> Tile) {
   ui.canvas(width: :fixed(width), height: :fixed(height), (edit frame) => {
     for x in 0..grid.columns {
-      frame.put(margin + x * square_width + 1, 0, "{grid.column_letter(x)}", Style { dim: true })
+      frame.put(margin + x * square_width + 1, 0, "{grid.column_letter(x)}", muted)
     }
 
-    for y in 0..grid.rows {
-      frame.put(0, 1 + y, "{y + 1}".pad_start(2), Style { dim: true })
-    }
+    for y in 0..grid.rows { frame.put(0, 1 + y, "{y + 1}".pad_start(2), muted) }
 
     for square in grid.all_squares {
       (x, y) = (margin + grid.column(square) * square_width, 1 + grid.row(square))

@@ -1,11 +1,11 @@
 // The screen after a search, which steps through its clues.
 import extra/term_ui as ui
-import extra/tui { Style }
 import ./board { Mark, Pack, Tile }
 import ./debrief { Narrowing }
 import ./grid { Square }
 import ./report
 import ./search { Search }
+import ./styles { bold, muted }
 
 // `selected` is the position of the clue that's showing.
 pub fn show(day: Search, packs: [Square], edit selected: Size) {
@@ -13,11 +13,11 @@ pub fn show(day: Search, packs: [Square], edit selected: Size) {
   step = steps.get(selected)
   sharpest = debrief.sharpest(steps)
 
-  ui.label(" {debrief.headline(day, packs)}", style: Style { bold: true })
+  ui.label(" {debrief.headline(day, packs)}", style: bold)
   ui.row(height: :fixed(board.height), gap: 2, () => {
     show_field(day, packs, steps.first_items(selected + 1))
     ui.column(width: :fill, () => {
-      ui.label("Turn Clue        Squares", style: Style { dim: true })
+      ui.label("Turn Clue        Squares", style: muted)
       selected = ui.list(
         "clues",
         steps.size,
@@ -33,7 +33,7 @@ pub fn show(day: Search, packs: [Square], edit selected: Size) {
   ui.label(if is_reading { "The dog could smell the yellow, underlined squares" } else { "" })
   if step is some(shown) {
     praise = if selected == sharpest { ", the sharpest of the day ◆" } else { "" }
-    ui.label("Clue {selected + 1} of {steps.size}{praise}", style: Style { bold: true })
+    ui.label("Clue {selected + 1} of {steps.size}{praise}", style: bold)
     ui.text(shown.story(day, packs))
     ui.text(shown.effect())
   } else {
@@ -43,7 +43,7 @@ pub fn show(day: Search, packs: [Square], edit selected: Size) {
   ui.spacer()
   ui.label(
     "Arrows step through the clues   Tab skip misses   n new day   ? help   q quit",
-    style: Style { dim: true },
+    style: muted,
   )
 
   handle_keys(steps, edit selected)

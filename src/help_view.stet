@@ -1,6 +1,6 @@
 // The page that explains the game.
 import extra/term_ui as ui
-import extra/tui { Style }
+import ./styles { bold, muted }
 
 const topics: List<(Text, Text)> = [
   (
@@ -53,11 +53,11 @@ pub fn show() {
   ui.column(height: :fill, padding: (1, 0), () => {
     for (title, body) in topics {
       ui.row(() => {
-        ui.label(title, style: Style { bold: true }, width: :fixed(10))
+        ui.label(title, style: bold, width: :fixed(10))
         ui.text(body, width: :fill)
       })
     }
   })
 
-  ui.label("? or Esc go back", style: Style { dim: true })
+  ui.label("? or Esc go back", style: muted)
 }

@@ -3,6 +3,7 @@ import extra/term_ui as ui
 import extra/tui { Style }
 import ./app { App }
 import ./course { Course }
+import ./styles { muted }
 
 const picture = [
   `      *        /\      *            .       *`,
@@ -29,6 +30,6 @@ pub fn show(edit state: App) {
     state.course = Course.all[chosen]
   })
 
-  ui.label("Up and Down choose   Enter start   ? help   q quit", style: Style { dim: true })
+  ui.label("Up and Down choose   Enter start   ? help   q quit", style: muted)
   if ui.is_pressed(:enter) { state.start_day() }
 }

@@ -1,13 +1,13 @@
 // The screen while a plan is open, and its keys.
 import extra/term_ui as ui
-import extra/tui { Style }
 import ./board
 import ./grid { Square }
 import ./layer { Layer }
 import ./plan { Outlook, Plan }
 import ./play { Play }
-import ./play_view { muted }
+import ./play_view
 import ./report
+import ./styles { bold, muted }
 
 // Beside the field and its key. That's just enough for a square with a reading in every turn, a
 // strike and a dig.
@@ -51,7 +51,7 @@ fn draw(state: Play, open: Plan) {
   ui.label(report.under_cursor(day, open.cursor()))
   ui.label(report.journey(day, state.selected, outlook.way))
   ui.label(report.prospect(outlook))
-  ui.label(report.remarks(outlook), style: Style { bold: true })
+  ui.label(report.remarks(outlook), style: bold)
   ui.spacer()
   ui.label("Arrows move the cursor   Enter walk the route   {wind_key(outlook)}", style: muted)
   ui.label("Tab or 1-3 who   p or Esc close   m map   ? help   q quit", style: muted)

@@ -8,9 +8,9 @@ import ./play { Play }
 import ./report
 import ./route { Step }
 import ./search { Search }
+import ./styles { bold, muted }
 import ./team { Role }
 
-pub const muted = Style { dim: true }
 const recent_clue_count = 4
 
 pub fn show(edit state: Play) {
@@ -25,7 +25,7 @@ pub fn show(edit state: Play) {
   board.show_ground_key()
   ui.label("")
   ui.label(report.underfoot(state.day, state.selected))
-  ui.text(state.message, style: Style { bold: true })
+  ui.text(state.message, style: bold)
   ui.spacer()
   show_keys(state.selected)
   handle_keys(edit state)
@@ -89,7 +89,7 @@ pub fn show_tabs(state: Play) {
     ui.styled_text(tabs, wraps: false, align: :center, width: :fixed(board.width))
     ui.label(
       "Turn {day.turn + 1}/{day.turn_count()}   Found {day.found().size}/{day.pack_count()}",
-      style: Style { bold: true },
+      style: bold,
     )
   })
 }
@@ -142,7 +142,7 @@ fn show_side(state: Play) {
 
 pub fn show_winds(day: Search) {
   ui.label("")
-  ui.label("Wind {day.wind().describe()}", style: Style { bold: true })
+  ui.label("Wind {day.wind().describe()}", style: bold)
   ui.label("Next {day.forecast()?.describe() else "nightfall"}")
   ui.label("")
 }

@@ -7,6 +7,7 @@ import ./help_view
 import ./menu_view
 import ./plan_view
 import ./play_view
+import ./styles { bold }
 
 const page_columns = 80
 const page_rows = 24
@@ -27,7 +28,7 @@ pub fn show(edit state: App) {
 
 fn show_page(edit state: App) {
   ui.row(style: Style { reverse: true }, () => {
-    ui.label(" Scent Under the Snow", style: Style { bold: true }, width: :fill)
+    ui.label(" Scent Under the Snow", style: bold, width: :fill)
     ui.label("{state.course.title}, field {state.field} ")
   })
 
