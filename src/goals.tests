@@ -1,8 +1,6 @@
 // How far Enter walks a plan, and what becomes of the goal.
 import random
-import ./grid { Square }
 import ./screen { Game, on_field_7 }
-import ./team { Role }
 
 // Enter only gets her as far as D12 in the first turn.
 const ana_to_b12 = "2phhhhhhh"

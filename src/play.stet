@@ -1,4 +1,6 @@
-// A search as the player sits at it: who is selected, which layer is showing, and the last message.
+// A search as the player sits at it: who is selected, which layer is showing, any open plan, the
+// members' goals and the last message. Orders are given here, and plans are walked.
+import ./goals { Goals }
 import ./grid { Heading, Square }
 import ./layer { Layer }
 import ./plan { Plan }
@@ -22,8 +24,7 @@ pub data Play {
   message: Text = report.welcome,
   // While this is open, the keys move its cursor and give no orders.
   plan: Plan? = none,
-  // For each member, the square that they stopped short of.
-  goals: [Square?; 3] = [none; 3],
+  goals: Goals = Goals(),
   // The position of the clue that the debrief shows, once the day is over.
   debrief_clue: Size = 0,
 }
@@ -41,7 +42,7 @@ fn Play.here(self) -> Square { @day.team.member(@selected).square }
 pub fn Play.open_plan(edit self) {
   claim identical(self, Play { ..old self, plan: @plan })
 
-  @plan = Plan(@day, @goals[Int(@selected)] else @here())
+  @plan = Plan(@day, @goals.of(@selected) else @here())
 }
 
 // Closes the plan, and walks its route as far as this turn's effort allows.
@@ -54,15 +55,28 @@ pub fn Play.follow_plan(edit self) {
   }
 
   open = @plan.take() else panic("no plan is open")
-  dropped = @goals[Int(@selected)].take()
-  if open.cursor() == @here() { @message = report.stayed(@selected, @here(), dropped) }
+  @message = if open.cursor() == @here() { @stay() } else { @walk(open) }
+}
+
+// Drops any goal, and returns the news.
+fn Play.stay(edit self) -> Text {
+  dropped = @goals.remove(@selected)
+  report.stayed(@selected, @here(), dropped)
+}
+
+// Sets out for the plan's square, and returns the news. There's none if the member gets there.
+fn Play.walk(edit self, open: Plan) -> Text {
+  @goals.set(@selected, open.cursor())
   for step in open.route_for(@day, @selected).steps {
-    @message = @carry_out(:step(step.heading)) catch _ {
-      @goals[Int(@selected)] = open.cursor()
-      @message = report.stopped_short(@day, @selected, open.cursor())
-      return
-    }
+    @step(step.heading) catch _ { return report.stopped_short(@day, @selected, open.cursor()) }
   }
+
+  ""
+}
+
+fn Play.step(edit self, heading: Heading) {
+  @day.step(@selected, heading)
+  @goals.note_step(@selected, @here())
 }
 
 // Has the selected member carry out an order, and says what came of it.
@@ -78,8 +92,7 @@ pub fn Play.give(edit self, order: Order) {
 fn Play.carry_out(edit self, order: Order) -> Text {
   match order {
     :step(heading) => {
-      @day.step(@selected, heading)
-      if @goals[Int(@selected)] == @here() { @goals[Int(@selected)] = none }
+      @step(heading)
       ""
     }
     :take_back => {
