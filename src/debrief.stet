@@ -26,20 +26,22 @@ pub fn Narrowing.smells(self, terrain: Ground, square: Square) -> Bool {
 }
 
 // Whether one of these clues is the dig that got the pack out.
-pub fn is_dug_up(steps: [Narrowing], pack: Square) -> Bool {
-  steps.any(step => step.entry.clue == :check(pack, :shovel, true))
+pub fn is_dug_up(history: [Narrowing], pack: Square) -> Bool {
+  history.any(narrowing => narrowing.entry.clue == :check(pack, :shovel, true))
 }
 
 // The position of the clue that ruled out the largest share of the placements that were left.
-pub fn sharpest(steps: [Narrowing]) -> Size? {
-  steps.find_min_by(step => F64(step.entry.map.placements()) / F64(step.before.placements()))
+pub fn sharpest(history: [Narrowing]) -> Size? {
+  history.find_min_by(
+    narrowing => F64(narrowing.entry.map.placements()) / F64(narrowing.before.placements())
+  )
 }
 
 // The position of the next reading, strike or find, wrapping round. With no other, it's `from`.
-pub fn next_notable(steps: [Narrowing], from: Size) -> Size {
-  for ahead in 1..steps.size {
-    index = (from + ahead) % steps.size
-    if steps[index].entry.clue is not :check(_, _, false) { return index }
+pub fn next_notable(history: [Narrowing], from: Size) -> Size {
+  for ahead in 1..history.size {
+    index = (from + ahead) % history.size
+    if history[index].entry.clue is not :check(_, _, false) { return index }
   }
 
   from

@@ -12,7 +12,7 @@ test "each clue is credited with what it changed" {
   day.step(:ben, :east)
   day.check(:ben, :probe)
   day.check(:ben, :shovel)
-  expect narrowings(day).map(step => step.effect()) == [
+  expect narrowings(day).map(narrowing => narrowing.effect()) == [
     "Ways to place the packs: 18,336 → 18,145. It cleared 1 square.",
     "Ways to place the packs: 18,145 → 190. It pinned down B1.",
     "The helper map already knew that.",
@@ -22,9 +22,9 @@ test "each clue is credited with what it changed" {
 
 test "every cleared square is credited to exactly one clue" {
   day = samples.busy_day()
-  steps = narrowings(day)
+  history = narrowings(day)
   for square in grid.all_squares {
-    expect steps.count(step => step.clears(square))
+    expect history.count(narrowing => narrowing.clears(square))
       == if day.map().verdict(square) == :cleared { 1 } else { 0 }
   }
 }

@@ -92,19 +92,19 @@ fn sums_for(square: Square, terrain: Ground, clues: [Clue]) -> Sums {
 // For each n, in how many ways packs on the first n of these squares reach each set of sums,
 // without going over `goal`.
 fn tallies(squares: [Sums], goal: Sums) -> List<Map<Sums, Int>> {
-  var steps: List<Map<Sums, Int>> = [Map.of_pairs([(List.filled(goal.size, 0), 1)])]
+  var so_far: List<Map<Sums, Int>> = [Map.of_pairs([(List.filled(goal.size, 0), 1)])]
   for done, share in squares {
-    var next = copy steps[done]
-    for sums, ways in steps[done] {
+    var next = copy so_far[done]
+    for sums, ways in so_far[done] {
       if every i in 0..goal.size { sums[i] + share[i] <= goal[i] } {
         next.get_or_insert(List.filled_by(goal.size, i => sums[i] + share[i]), 0) += ways
       }
     }
 
-    steps.push(next)
+    so_far.push(next)
   }
 
-  steps
+  so_far
 }
 
 // Counts in another way than the helper does, which is quick enough for five packs. A square's

@@ -27,7 +27,9 @@ const time_to_stop = 5s
 // Takes over the terminal, runs the view until it ends, and then puts the terminal back.
 fn run_on_screen(edit app: App) -> ui.Ending {
   (ending, received) = terminal.full_screen(time_to_stop, screen => with ScreenIo = screen.io() {
-    options = ui.Options { uses_mouse: false }
+    // `uses_alt` is what keeps Alt from giving orders. With it, Alt-E is one key that nothing
+    // handles. Without it, that would be Esc and then e, which closes a plan and ends the turn.
+    options = ui.Options { uses_mouse: false, uses_alt: true }
     ui.run(edit app, options, (edit draft, edit provider) => with ui.View = edit provider {
       view.show(edit draft)
     })

@@ -136,7 +136,7 @@ fn simplify(equations: [Equation], pack_count: Size) -> Problem {
   }
 
   // An equation that's owed nothing has done its work in choosing the candidates. A day can have
-  // dozens, from probes that missed, and they would slow every step of the count.
+  // dozens, from probes that missed, and they would slow the whole count.
   unpaid = equations.filter(equation => equation.total != 0)
   debts = unpaid.map(equation => equation.total)
   prove candidates.all_distinct(square => square)

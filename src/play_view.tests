@@ -1,9 +1,9 @@
 // Plays whole days by the keys, and after each key compares the screen with the referee's account.
 import random
 import ./course { Course }
+import ./grid { Square }
 import ./referee { Referee }
 import ./screen { Game, Look, Screen }
-import ./grid
 
 test "after every key of a day, the screen shows what the rules say" {
   set_time_limit(120s)
@@ -59,7 +59,7 @@ test "the clue list has the newest first, and dims those of earlier turns" {
 }
 
 fn expect_screen(shown: Screen, model: Referee) {
-  for square, look in shown.looks() { expect_square(look, model, grid.Square(square)) }
+  for square, look in shown.looks() { expect_square(look, model, Square(square)) }
 
   expect shown.text_of(:heading)
     .ends_with("Turn {model.turn + 1}/12   Found {model.found_count()}/{model.packs.size}")
@@ -117,7 +117,7 @@ fn expect_labels(shown: Screen, model: Referee) {
   expect orders.ends_with(prices)
 }
 
-fn expect_square(look: Look, model: Referee, square: grid.Square) {
+fn expect_square(look: Look, model: Referee, square: Square) {
   letters = Role.all.filter(role => model.squares[Int(role)] == square).map(role => role.letter)
   is_yellow = model.selected == :dog and model.smell_of(square) > 0
   expect look.is_underlined == is_yellow
@@ -140,7 +140,7 @@ fn expect_square(look: Look, model: Referee, square: grid.Square) {
   }
 }
 
-fn sign_on(model: Referee, square: grid.Square) -> Text {
+fn sign_on(model: Referee, square: Square) -> Text {
   if model.layer == 3 { return "{model.terrain.heights[square]}" }
   if model.layer == 1 {
     return if model.smell_of(square) == 0 { " " } else { "{model.smell_of(square)}" }
@@ -174,7 +174,7 @@ fn side_of(model: Referee) -> List<Text> {
   lines
 }
 
-fn is_open(model: Referee, square: grid.Square) -> Bool { model.map.census.by_square[square] > 0 }
+fn is_open(model: Referee, square: Square) -> Bool { model.map.census.by_square[square] > 0 }
 
 // The message about a new clue.
 fn expect_news(shown: Screen, before: Referee, model: Referee) {

@@ -1,18 +1,18 @@
 // The wind, and how it shifts from one turn to the next.
 import random { Rng }
 
-type Step = Int where -1 <= it <= 1
+type Offset = Int where -1 <= it <= 1
 
 // Where the wind blows to, in clockwise order.
-pub table Bearing | east_by: Step | south_by: Step | arrow: Str | title: Str {
-  north           | 0             | -1             | "↑"        | "N"
-  north_east      | 1             | -1             | "↗"        | "NE"
-  east            | 1             | 0              | "→"        | "E"
-  south_east      | 1             | 1              | "↘"        | "SE"
-  south           | 0             | 1              | "↓"        | "S"
-  south_west      | -1            | 1              | "↙"        | "SW"
-  west            | -1            | 0              | "←"        | "W"
-  north_west      | -1            | -1             | "↖"        | "NW"
+pub table Bearing | east_by: Offset | south_by: Offset | arrow: Str | title: Str {
+  north           | 0               | -1               | "↑"        | "N"
+  north_east      | 1               | -1               | "↗"        | "NE"
+  east            | 1               | 0                | "→"        | "E"
+  south_east      | 1               | 1                | "↘"        | "SE"
+  south           | 0               | 1                | "↓"        | "S"
+  south_west      | -1              | 1                | "↙"        | "SW"
+  west            | -1              | 0                | "←"        | "W"
+  north_west      | -1              | -1               | "↖"        | "NW"
 }
 
 pub type Force = light | steady | strong
@@ -23,7 +23,7 @@ pub fn generate(edit rng: Rng) -> Wind {
   Wind { toward: Bearing.all[rng.below(Bearing.all.size)], force: :steady }
 }
 
-// The wind always swings, by up to a quarter turn, and its force changes by one step at most.
+// The wind always swings, by up to a quarter turn, and its force changes by one grade at most.
 pub spec fn Wind.can_follow(self, before: Wind) -> Bool {
   (Int(@toward) - Int(before.toward)).floor_mod(8) is 1 | 2 | 6 | 7
     and -1 <= Int(@force) - Int(before.force) <= 1
