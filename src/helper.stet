@@ -32,11 +32,16 @@ pub spec fn HelperMap.is_exact(self, terrain: Ground, clues: [Clue], pack_count:
 pub fn survey(terrain: Ground, clues: [Clue], pack_count: Size) -> HelperMap {
   claim result.is_exact(terrain, clues, pack_count)
 
-  // A square is cleared only when no placement of the packs that fits the clues puts one there.
+  // The brief's rule: a square is cleared only when no placement of the packs that fits the clues
+  // puts one there. It follows from the claim above, and Search needs it in this form to show that
+  // a real pack's square is never cleared.
   claim every packs: [Square] {
-    if is_placement(packs, pack_count)
-        and every known in clues { clue.fits(known, terrain, packs) } {
+    if is_placement(packs, pack_count) and clue.all_fit(clues, terrain, packs) {
       every pack in packs { result.verdict(pack) is not :cleared }
+    }
+  } by {
+    prove every pack in packs { result.verdict(pack) is not :cleared } by {
+      verdicts_are_right(result, terrain, clues, pack_count, pack)
     }
   }
 
@@ -76,7 +81,7 @@ pub proof fn verdicts_are_right(
 
   // Otherwise its chance is the share of them that do, rounded down.
   claim if map.verdict(square) is :open(percent) {
-    percent * fits.size <= 100 * fits.count(packs => packs.has(square)) < (percent + 1) * fits.size
+    is_percentage(percent, fits.count(packs => packs.has(square)), fits.size)
   }
 
   placements.only_placements_are_listed(pack_count)

@@ -86,20 +86,6 @@ pub fn count(equations: [Equation], pack_count: Size) -> Census {
       == listed.count(packs => satisfies(packs, equations) and packs.has(square))
   }
 
-  // So no placement that satisfies the equations is missed.
-  claim every packs: [Square] {
-    if is_placement(packs, pack_count) and satisfies(packs, equations) {
-      every pack in packs { result.by_square[pack] > 0 }
-    }
-  } by {
-    every_placement_is_listed(packs)
-
-    // The order of the packs makes no difference to what they weigh.
-    prove every equation in equations {
-      weigh(equation, as_listed(packs)) == weigh(equation, packs)
-    }
-  }
-
   Problem { candidates, unpaid, debts } = simplify(equations, pack_count)
   var by_square: PerSquare = [0; square_count]
   placements = count_among(candidates, pack_count, unpaid, debts, edit by_square)

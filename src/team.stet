@@ -195,6 +195,18 @@ pub fn Team.step(edit self, role: Role, heading: Heading, terrain: Ground) {
 
 // Undoes a member's last step, unless something that was done since depends on it.
 pub fn Team.take_back(edit self, role: Role) {
+  claim succeeds == (old self).can_take_back(role)
+  claim if fails { identical(self, old self) }
+
+  // It undoes just that step, on any ground that fits the footsteps. A Search's ground always does.
+  claim every terrain: Ground {
+    if succeeds
+        and (old self).has_true_footsteps(terrain)
+        and (old self).has_paid_its_way(terrain) {
+      @has_taken_back(old self, role, terrain)
+    }
+  }
+
   at = @footsteps.find_last_where(step => step.role == role) else fail Refusal.no_step_this_turn
   last = @footsteps[at]
   if last.led_to_work { fail Refusal.has_worked_since }
