@@ -47,6 +47,17 @@ test "Space sniffs or probes, and d digs" {
   expect on_small_day("2l d").shows("Found 1/2")
 }
 
+test "the example in README.md runs as shown" {
+  right = "\x1b[C"
+  var game = Game(App { course: :exam, field: 7 })
+  expect game.press("\r ").text_of(:news)
+    == "The dog sniffs and looks back at you at I12: scent 0. That clears 19 squares."
+  expect game.press("{right.repeat(4)} ").text_of(:news) == "The dog barks at M12: scent 6."
+  expect game.press("2{right.repeat(5)} ").text_of(:news)
+    == "Ana's probe strikes a pack at N12! That clears 2 squares."
+  expect game.press("e2d").text_of(:news) == "Ana digs up a pack at N12!"
+}
+
 test "a refusal says why" {
   expect on_small_day("d").shows("a job for Ana or Ben")
   expect on_small_day("k").shows("the edge of the training field")
