@@ -35,7 +35,7 @@
 - An order is refused just when the day is over, it leads off the field, it asks the dog to probe or
   dig, it costs more effort than is left, or it's a repeat. README.md says when `u` is refused.
 - A repeat is a sniff on the same square in the same wind, or a second probe or dig on a square, unless
-  it's to dig up a strike.
+  it's to dig up a strike. Work on a square that the helper has only cleared isn't one.
 
 ### Plans and goals
 - A route spends effort on walking alone, and waits for a new turn only when its next step costs more

@@ -92,12 +92,14 @@ could smell are yellow and underlined. Press `n` for a new day.
 
 - **The day.** The packs never move. The wind shifts only between turns, and always as forecast. The
   day is won just when every pack is dug up, and otherwise ends with the last turn.
-- **The clues.** A reading is the sum of what each pack sends to that square in that turn's wind, and
-  every probe and dig is right. A reading above 0 is spent just when no buried pack had a share in it.
+- **The clues.** Each sniff, probe or dig adds one clue, and none is lost. A reading is the sum of what
+  each pack sends to that square in that turn's wind, and every probe and dig is right. A reading above
+  0 is spent just when no buried pack had a share in it.
 - **The scent.** It's no weaker if the dog is lower or the pack is higher, and a hollow at least doubles
   it. Outside a hollow, none reaches her two or more steps upwind.
-- **The helper map.** It clears a square just when no placement that fits the clues puts a pack there.
-  Its chances, and a plan's chance of scent, are shares of those placements, rounded down.
+- **The helper map.** It counts the placements of the packs that fit the clues. A square is cleared just
+  when none of them puts a pack there, and certain just when all do. Its other chances, and a plan's
+  chance of scent, are shares of those placements, rounded down.
 - **The orders.** Nobody spends effort that they don't have, and a refusal leaves the search as it was.
   So does a step followed at once by `u`. A later `u` undoes just that step, and leaves no free trail.
 - **The plans.** No route arrives sooner than a plan's, over the snow as it lies, and its warnings of a
