@@ -30,7 +30,7 @@ test "a pack shows as dug up from its dig onward, and Tab skips the misses" {
   day = "l 3h h 2llllle2d" + "e".repeat(11)
   (keys, page) = each(("", 1), ("\t", 4), ("\t\t", 1), ("l\t", 4), ("\th", 3))
   shown = screen.on_field_7(day + keys)
-  expect shown.shows("Clue {page} of 4") and shown.shows("Tab skip misses")
+  expect shown.text().contains("Clue {page} of 4") and shown.text().contains("Tab skip misses")
   south_edge = shown.lines_of(:field)[grid.rows - 1]
   expect south_edge.contains("★!A") == (page == 4)
   expect south_edge.contains("■") == (page != 4)
@@ -45,7 +45,7 @@ test "Tab stops at a strike but not at an empty hole, and stays put if there's n
     ("2d3h h ", "l\t", "Clue 2 of 3"),
     ("", "\t", "no clues"),
   )
-  expect screen.on_field_7(day + "e".repeat(12) + keys).shows(words)
+  expect screen.on_field_7(day + "e".repeat(12) + keys).text().contains(words)
 }
 
 test "End and Home go to the last clue and the first" {

@@ -7,7 +7,7 @@ const ana_to_b12 = "2phhhhhhh"
 
 test "Enter walks as far as this turn allows, and p picks up the rest" {
   planned = on_field_7(ana_to_b12)
-  expect planned.shows("The route costs 11. Ana arrives in turn 2 with 1 effort left.")
+  expect planned.text().contains("The route costs 11. Ana arrives in turn 2 with 1 effort left.")
   expect ["C", "D", "E", "F", "G", "H"].all(
     letter => planned.look_at("{letter}12").text.starts_with("←•")
   )
@@ -20,7 +20,7 @@ test "Enter walks as far as this turn allows, and p picks up the rest" {
     "p plan",
     "Ana stops at D12, too tired to go on to B12.",
   ] {
-    expect stopped.shows(words)
+    expect stopped.text().contains(words)
   }
 
   expect not planned.look_at("F12").text.ends_with(" ")
@@ -28,12 +28,14 @@ test "Enter walks as far as this turn allows, and p picks up the rest" {
 
   resumed = on_field_7("{ana_to_b12}\re2p").text()
   expect resumed.contains("\nB12 is ") and resumed.contains("The route costs 5.")
-  expect on_field_7("{ana_to_b12}\re2p\r").shows("[Ana] ●○○○○○ 1")
+  expect on_field_7("{ana_to_b12}\re2p\r").text().contains("[Ana] ●○○○○○ 1")
   expect on_field_7("{ana_to_b12}\re2p\r").runs() == on_field_7("2hhhhhe2hh").runs()
 }
 
 test "Enter still walks when night falls first" {
-  expect on_field_7("e".repeat(11) + "{ana_to_b12}\r").shows(each("Ana is on D12", "Turn 12/12"))
+  expect on_field_7("e".repeat(11) + "{ana_to_b12}\r")
+    .text()
+    .contains(each("Ana is on D12", "Turn 12/12"))
 }
 
 test "in the last turn the goal is kept, but the news promises no next turn" {
@@ -58,27 +60,27 @@ test "a goal is kept until it's reached or replaced" {
     ("pll\re2k", "D11"),
     ("e2pllk\re2k", "D10"),
   )
-  expect on_field_7("{ana_to_b12}\r{keys}p").shows("\n{cursor} is ")
+  expect on_field_7("{ana_to_b12}\r{keys}p").text().contains("\n{cursor} is ")
 }
 
 test "choosing a member in a plan doesn't move the cursor to their goal" {
-  expect on_field_7("{ana_to_b12}\r1pk2").shows("\nI11 is ")
+  expect on_field_7("{ana_to_b12}\r1pk2").text().contains("\nI11 is ")
 }
 
 test "Enter on a member's own square says that they stay, and names the goal that it drops" {
   dropped = "{ana_to_b12}\rpll\r"
   expect on_field_7(dropped).text_of(:news) == "Ana stays on D12, and is no longer heading for B12."
-  expect on_field_7("{dropped}e2p").shows("\nD12 is ")
+  expect on_field_7("{dropped}e2p").text().contains("\nD12 is ")
   expect on_field_7("{dropped}e2p\r").text_of(:news) == "Ana stays on D12."
 }
 
 test "a goal is kept when u takes back a step toward it" {
-  expect on_field_7("{ana_to_b12}\rup").shows(each("\nB12 is ", "The route costs 6."))
+  expect on_field_7("{ana_to_b12}\rup").text().contains(each("\nB12 is ", "The route costs 6."))
 }
 
 test "u neither reaches a goal nor brings one back" {
-  expect on_field_7("2hhhhpllll\ruuuuukp").shows(each("\nI12 is ", "The route costs 1."))
-  expect on_field_7("2phhhhhhh\re2hhup").shows("\nC12 is ")
+  expect on_field_7("2hhhhpllll\ruuuuukp").text().contains(each("\nI12 is ", "The route costs 1."))
+  expect on_field_7("2phhhhhhh\re2hhup").text().contains("\nC12 is ")
 }
 
 test "Enter also drops a goal that u has put the member back on" {

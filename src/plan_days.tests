@@ -68,7 +68,7 @@ fn try_a_plan(game: Game, model: Referee, edit rng: Rng) {
   before = unplanned.press("")
   shown =
     planning.press("p{keys_between(model.here(), cursor)}{if shows_forecast { "w" } else { "" }}")
-  expect not shown.shows("…")
+  expect not shown.text().contains("…")
   expect planning.day() == game.day()
 
   shown_turn = model.turn + Int(shows_forecast)
@@ -173,7 +173,7 @@ fn expect_preview(shown: Screen, model: Referee, sniff: Sniff) {
   scented =
     all - helper.survey(model.terrain, model.clues() + misses, model.packs.size).placements()
   squares = smelled.size.with_noun("square", "squares")
-  expect shown.shows(
+  expect shown.text().contains(
     "{screen.wind_words(sniff.air)}: she'd smell {squares} in play, {100 * scented / all}% chance"
   )
 }

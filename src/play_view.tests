@@ -14,7 +14,7 @@ test "after every key of a day, the screen shows what the rules say" {
     before = copy model
     model.press(key)
     shown = game.press("{key}")
-    expect shown.shows("step through the clues") == model.is_over()
+    expect shown.text().contains("step through the clues") == model.is_over()
     if model.is_over() { break }
     expect_screen(shown, model)
     if model.notes.size > before.notes.size { expect_news(shown, before, model) }

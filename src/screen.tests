@@ -94,8 +94,6 @@ pub table Part   | top: Size | height: Size {
 
 pub fn Screen.text(self) -> Text { @frame.text() }
 
-pub fn Screen.shows(self, words: Str) -> Bool { @text().contains(words) }
-
 pub fn Screen.lines_of(self, part: Part) -> List<Text> {
   @text().lines()[part.top..][..part.height].map(line => copy line)
 }

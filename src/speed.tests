@@ -39,7 +39,7 @@ test "the cursor keeps up with a held key after a strong reading" {
   for key in "pkkkhhhhhhhhjjjjjjjjjjjwlllllllllllllllkkkkkkkkhhhhhhh".chars {
     game = tasks.isolated(limits: one_held_key, () => {
       var moving = copy game
-      expect moving.press("{key}").shows("% chance of scent.")
+      expect moving.press("{key}").text().contains("% chance of scent.")
       moving
     })
   }

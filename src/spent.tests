@@ -10,7 +10,7 @@ const dig_then_sniff = "lllll2llllle2d1h "
 
 test "her plan says what dug-up packs would add, and her readings of them are spent" {
   expect on_field_7(dig_then_sniff).side_lines().has("M12 ← scent 5*   turn 2")
-  expect on_field_7("{dig_then_sniff}pl").shows(", 0% chance of scent.")
+  expect on_field_7("{dig_then_sniff}pl").text().contains(", 0% chance of scent.")
   expect on_field_7("{dig_then_sniff}pl").text_of(:remarks) == "Dug-up packs would add 6."
   expect on_field_7("{dig_then_sniff}pl2").text_of(:remarks) == ""
 
@@ -63,7 +63,7 @@ test "the longest warnings and the widest spent reading fit on the screen" {
 
 test "the debrief marks no reading as spent" {
   shown = on_field_7(dig_then_sniff + "e".repeat(11))
-  expect shown.shows("M12 ← scent 5 ") and not shown.shows("*")
+  expect shown.text().contains("M12 ← scent 5 ") and not shown.text().contains("*")
 }
 
 test "the help explains the mark, and what her chance leaves out" {

@@ -29,7 +29,7 @@ test "powder that the step trod firm is powder again" {
   expect team_after("2hhhu") == "I12 10, G12 4, I12 6" and shows_powder_on_f12("2hhhu")
   expect on_field_7("2hhhu").text_of(:news)
     == "Ana takes back a step, returns to G12 and gets 2 effort back."
-  expect on_field_7("2hhhu1phhhh").shows(each("E12 is at", "The route costs 5."))
+  expect on_field_7("2hhhu1phhhh").text().contains(each("E12 is at", "The route costs 5."))
 }
 
 test "snow that was already firm stays firm" {
@@ -50,7 +50,7 @@ test "a refusal, another map, the help and a plan don't lose the step" {
   keys = "ljm?u\x1b,pu\x1b,"
   expect team_after(keys) == "J12 9, I12 6, I12 6"
   expect team_after("{keys}u") == "I12 10, I12 6, I12 6"
-  expect on_field_7("{keys}u").shows("What a pack on each square would add")
+  expect on_field_7("{keys}u").text().contains("What a pack on each square would add")
 }
 
 test "work that's refused doesn't lose the step" {
@@ -65,7 +65,7 @@ test "work that's refused doesn't lose the step" {
 test "a step after a sniff goes back, and the reading stays" {
   expect team_after(" l") == "J12 6, I12 6, I12 6"
   expect team_after(" lu") == "I12 7, I12 6, I12 6"
-  expect on_field_7(" lu").shows("I12 ↓ scent 0")
+  expect on_field_7(" lu").text().contains("I12 ↓ scent 0")
 }
 
 test "a step that can't be taken back says why, and nothing else changes" {

@@ -14,37 +14,39 @@ fn on_small_day(keys: Str, packs: [Square] = b1_and_d1) -> Screen {
 }
 
 test "a search starts with the team together, the wind and the forecast" {
-  expect on_small_day("").shows(
-    each(
-      " 1 Dab •  • ",
-      "Turn 1/2   Found 0/2",
-      "Wind ← steady, to W",
-      "Next → steady, to E",
-      "192 squares in play",
+  expect on_small_day("")
+    .text()
+    .contains(
+      each(
+        " 1 Dab •  • ",
+        "Turn 1/2   Found 0/2",
+        "Wind ← steady, to W",
+        "Next → steady, to E",
+        "192 squares in play",
+      )
     )
-  )
 }
 
 test "arrows and hjkl walk the selected member" {
   shown = on_small_day(each("\x1b[C\x1b[C\x1b[B\x1b[D\x1b[A", "lljhk"))
-  expect shown.shows(" 1 AB [D] • ") and shown.shows("[Dog] ●●●●●○○○○○ 5")
+  expect shown.text().contains(" 1 AB [D] • ") and shown.text().contains("[Dog] ●●●●●○○○○○ 5")
 }
 
 test "Tab and the digits choose a member" {
-  expect on_small_day(each("\t", "2")).shows("[Ana]")
-  expect on_small_day(each("\t\t", "3")).shows("[Ben]")
-  expect on_small_day(each("\t\t\t", "31")).shows("[Dog]")
+  expect on_small_day(each("\t", "2")).text().contains("[Ana]")
+  expect on_small_day(each("\t\t", "3")).text().contains("[Ben]")
+  expect on_small_day(each("\t\t\t", "31")).text().contains("[Dog]")
 }
 
 test "a shared badge shows who's selected" {
   (keys, badges) = each(("", "Dab"), ("2", "dAb"), ("3", "daB"), ("l2", "Ab  D "), ("l3", "aB  D "))
-  expect on_small_day(keys).shows(" 1 {badges}")
+  expect on_small_day(keys).text().contains(" 1 {badges}")
 }
 
 test "Space sniffs or probes, and d digs" {
-  expect on_small_day(" ").shows("The dog barks at A1: scent 9.")
-  expect on_small_day("2l ").shows("Ana's probe strikes a pack at B1!")
-  expect on_small_day("2l d").shows("Found 1/2")
+  expect on_small_day(" ").text().contains("The dog barks at A1: scent 9.")
+  expect on_small_day("2l ").text().contains("Ana's probe strikes a pack at B1!")
+  expect on_small_day("2l d").text().contains("Found 1/2")
 }
 
 test "the example in README.md runs as shown" {
@@ -59,19 +61,20 @@ test "the example in README.md runs as shown" {
 }
 
 test "a refusal says why" {
-  expect on_small_day("d").shows("a job for Ana or Ben")
-  expect on_small_day("k").shows("the edge of the training field")
-  expect on_small_day("3llld").shows("Ben needs 4 effort")
-  expect on_small_day("  ").shows("nothing new")
+  expect on_small_day("d").text().contains("a job for Ana or Ben")
+  expect on_small_day("k").text().contains("the edge of the training field")
+  expect on_small_day("3llld").text().contains("Ben needs 4 effort")
+  expect on_small_day("  ").text().contains("nothing new")
 }
 
 test "e ends the turn, and the last one comes with a warning" {
   expect on_small_day("2e")
-    .shows(each("Turn 2/2", "Wind → steady", "Next nightfall", "last turn", "[Dog]"))
+    .text()
+    .contains(each("Turn 2/2", "Wind → steady", "Next nightfall", "last turn", "[Dog]"))
 }
 
 test "m goes round the layers" {
-  expect on_small_day("m").shows(" 1 Dab 5  4  4  3  2  1 ")
+  expect on_small_day("m").text().contains(" 1 Dab 5  4  4  3  2  1 ")
   expect on_small_day("mmmm").text() == on_small_day("").text()
 }
 
@@ -79,24 +82,29 @@ test "m goes round the layers" {
 const winning_keys = " 2ld3llle3d"
 
 test "the last pack opens the debrief at the first clue" {
-  expect on_small_day(winning_keys).shows(
-    each(
-      "All 2 packs found, in 2 of 2 turns.",
-      "Clue 1 of 3, the sharpest",
-      "5 from B1 + 4",
-      " 1 [D]■3  1 ■1 ",
+  expect on_small_day(winning_keys)
+    .text()
+    .contains(
+      each(
+        "All 2 packs found, in 2 of 2 turns.",
+        "Clue 1 of 3, the sharpest",
+        "5 from B1 + 4",
+        " 1 [D]■3  1 ■1 ",
+      )
     )
-  )
-  expect on_small_day(winning_keys).shows("12  -  -  - ")
+  expect on_small_day(winning_keys).text().contains("12  -  -  - ")
 }
 
 test "the debrief steps through the clues, and stops at each end" {
   expect on_small_day(winning_keys + each("j", "l", "\x1b[B", "\x1b[C", "llllh", "hhl"))
-    .shows("Clue 2 of 3")
+    .text()
+    .contains("Clue 2 of 3")
 }
 
 test "a lost day shows where the packs were, even with no clues" {
-  expect on_small_day("eejl").shows(each("Still buried: B1, D1.", " 1  • ■•  • ■• ", "no clues"))
+  expect on_small_day("eejl")
+    .text()
+    .contains(each("Still buried: B1, D1.", " 1  • ■•  • ■• ", "no clues"))
 }
 
 test "the menu starts the course that was chosen" {
@@ -107,34 +115,38 @@ test "the menu starts the course that was chosen" {
     ("\x1b[B\r", "Found 0/5"),
   )
   var game = Game(App { course: :patrol, field: 7 })
-  expect game.press(keys).shows(words)
+  expect game.press(keys).text().contains(words)
 }
 
 test "n leads from the debrief to a fresh field, and does nothing during a search" {
-  expect on_small_day("een").shows(each("Enter start", "field 2"))
-  expect on_small_day("een\r").shows("Turn 1/12")
+  expect on_small_day("een").text().contains(each("Enter start", "field 2"))
+  expect on_small_day("een\r").text().contains("Turn 1/12")
   expect on_small_day("n").text() == on_small_day("").text()
 }
 
 test "field 0 comes after the last one" {
   var game = Game.on_field(:puppy, 4_294_967_295)
-  expect game.press("e".repeat(12) + "n").shows(each("Puppy class, field 0", "Enter start"))
-  expect game.press("\r").shows(each("Puppy class, field 0", "Turn 1/12"))
+  expect game.press("e".repeat(12) + "n")
+    .text()
+    .contains(each("Puppy class, field 0", "Enter start"))
+  expect game.press("\r").text().contains(each("Puppy class, field 0", "Turn 1/12"))
   expect game.day() == Course.puppy.lay_out(0)
 }
 
 test "the help fits on the screen, and the search waits behind it" {
-  expect on_small_day("?").shows(
-    each(
-      "Dig up every pack",
-      "u takes back a member's last step",
-      "someone used its trail.",
-      "in ten do.",
-      "p or Esc closes it.",
-      "strike or find.",
-      "? or Esc go back",
+  expect on_small_day("?")
+    .text()
+    .contains(
+      each(
+        "Dig up every pack",
+        "u takes back a member's last step",
+        "someone used its trail.",
+        "in ten do.",
+        "p or Esc closes it.",
+        "strike or find.",
+        "? or Esc go back",
+      )
     )
-  )
   expect on_small_day("?e l" + each("?", "\x1b")).text() == on_small_day("").text()
 }
 
@@ -155,7 +167,7 @@ test "whatever is typed, everything fits on the screen" (field: u32, choices: Li
   for choice in choices {
     shown = game.press_any(choice)
     if game.has_quit() { return }
-    expect not shown.shows("…")
+    expect not shown.text().contains("…")
   }
 }
 
@@ -166,7 +178,9 @@ test "every page of a whole day's debrief fits on the screen" {
   for index in 0..day.log.size {
     var game = Game(App { course: :exam, field: 1, play: Play { day, debrief_clue: index } })
     shown = game.press("")
-    expect shown.shows("Clue {index + 1} of") and shown.shows("q quit") and not shown.shows("…")
+    expect shown.text().contains("Clue {index + 1} of")
+      and shown.text().contains("q quit")
+      and not shown.text().contains("…")
   }
 }
 
@@ -191,10 +205,10 @@ test "a terminal that's too small says so, and takes no orders" (columns: u8, ro
   game.resize(columns, rows)
   shown = game.press("e")
   is_large_enough = columns >= 80 and rows >= 24
-  expect shown.shows("Turn 2/2") == is_large_enough
+  expect shown.text().contains("Turn 2/2") == is_large_enough
   if not is_large_enough {
     expect game.state == before
-    if columns >= 40 and rows >= 3 { expect shown.shows("80 by 24") }
+    if columns >= 40 and rows >= 3 { expect shown.text().contains("80 by 24") }
   }
 }
 
@@ -202,7 +216,7 @@ test "a plan waits while the terminal is too small, and is centered on a large o
   var game = Game.on_field(:exam, 7)
   before = game.press("p" + "\x1b[A".repeat(5) + "w")
   game.resize(79, 24)
-  expect game.press("\re").shows("80 by 24")
+  expect game.press("\re").text().contains("80 by 24")
   game.resize(80, 24)
   expect game.press("").runs() == before.runs()
 
